@@ -1,0 +1,20 @@
+# Notes
+
+## Open questions about the spec
+- **Which bytes does each scheme write?** The spec names three families and no formats. We chose
+  LEB128 for continuation bits, and VarU64 for a length in the first byte. A group's lengths are 1,
+  2, 4 or 8 bytes, since the usual 1 to 4 can't hold 64 bits. With these, each scheme is the
+  smallest for some sample.
+- **How large is a "whole number"?** We take 64 bits, signed or unsigned, since the spec speaks of
+  eight bytes.
+- **What is reading that isn't strict?** We take it to accept padding, and nothing else. Strict
+  reading is the default.
+
+## Rules that must always hold
+1. Every integer that I write comes back exactly, including the extremes.
+2. Strict reading accepts only the bytes that the writer would write, so a list of numbers has one
+   spelling. Padding and overflow are refused.
+3. How my bytes are cut into pieces changes neither the numbers nor the error.
+4. Bad bytes never crash my program. I get an error that says where they are.
+5. A scheme's price is the number of bytes that it really writes, and no scheme writes my sample in
+   fewer bytes than the recommended one.
