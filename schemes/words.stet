@@ -1,0 +1,31 @@
+// The schemes move eight bytes at a time, as one word, so that a number's size seldom costs a
+// branch. A word's lowest byte is the one that comes first.
+
+// What a scheme finds where a number should start.
+pub type Scan =
+  | number(u64, NumberSize)
+  | short  // The input ends before the number does.
+  | padded
+  | overflow
+
+pub type NumberSize = Int where 1 <= it <= 10
+pub type WordSize = Int where 1 <= it <= 8
+
+// Returns the eight bytes that start at `at`, with zeros for any that are past the end.
+pub inline fn load(bytes: [u8], at: Size) -> u64 {
+  require at <= bytes.size
+
+  if at + 8 <= bytes.size { bytes.load_le64(at) } else { bytes[at..].load_le64_padded() }
+}
+
+// Appends the first `size` bytes of a word.
+pub inline fn append(edit out: List<u8>, word: u64, size: WordSize) {
+  end = out.size + size
+  out.put_le64(word)
+  out.truncate(end)
+}
+
+// Keeps the first `size` bytes of a word, and clears the rest.
+pub inline fn first_bytes(word: u64, size: WordSize) -> u64 {
+  word & (u64.max_value() >> (64 - 8 * size))
+}
