@@ -11,6 +11,9 @@ pub type Scan =
 pub type NumberSize = Int where 1 <= it <= 10
 pub type WordSize = Int where 1 <= it <= 8
 
+// Counts the bytes up to the last one that isn't zero, and at least one.
+pub inline fn size_of(word: u64) -> WordSize { ((word | 1).bit_width() + 7) / 8 }
+
 // Returns the eight bytes that start at `at`, with zeros for any that are past the end.
 pub inline fn load(bytes: [u8], at: Size) -> u64 {
   require at <= bytes.size
