@@ -1,0 +1,41 @@
+// A control byte, and then four numbers, each with its lowest byte first. The control byte has a
+// code of two bits for each number, lowest first, which says that it takes 1, 2, 4 or 8 bytes. The
+// last group may have fewer numbers, and then the codes that it doesn't use are 0.
+import ./words { Scan, WordSize }
+
+pub const group_size = 4
+
+// A number's place in its group.
+pub type Slot = Int where 0 <= it < group_size
+type Code = Int where 0 <= it <= 3
+
+inline fn code_of(n: u64) -> Code { Int(n > 0xff) + Int(n > 0xffff) + Int(n > 0xffff_ffff) }
+
+// The size of a number, without its share of the control byte.
+pub inline fn size_of(n: u64) -> WordSize { 1 << code_of(n) }
+
+// Returns the codes for this slot and the later ones. Unless they're all 0, they promise a number.
+pub inline fn codes_from(control: u8, slot: Slot) -> u8 { control >> (2 * slot) }
+
+// Writes the first `count` numbers as a group.
+pub inline fn write(edit out: List<u8>, group: [u64; group_size], count: Int) {
+  require 1 <= count <= group_size
+
+  var control: u8 = 0
+  for slot in 0..group_size {
+    if slot < count { control |= u8(code_of(group[slot])) << (2 * slot) }
+  }
+
+  out.push(control)
+  for slot in 0..group_size {
+    if slot < count { words.append(edit out, group[slot], size_of(group[slot])) }
+  }
+}
+
+// Reads the number in one slot of a group. Its own bytes start at `at`.
+pub inline fn read(bytes: [u8], at: Size, control: u8, slot: Slot, is_strict: Bool) -> Scan {
+  size = 1 << Int(codes_from(control, slot) & 3)
+  if at + size > bytes.size { return :short }
+  n = words.first_bytes(words.load(bytes, at), size)
+  if is_strict and size != size_of(n) { :padded } else { :number(n, size) }
+}
