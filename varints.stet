@@ -5,14 +5,40 @@
 
 pub module
 
-part writing
+part writing, decoding
 
 import ./schemes/continuation
 import ./schemes/grouped { group_size }
 import ./schemes/prefix
+import ./schemes/words { Scan }
 
 // The bytes don't say which scheme wrote them, so store its `name` if their reader won't know.
 pub type Scheme =
   | continuation  // LEB128: seven bits in each byte, and a bit that says whether more follow.
   | prefix        // VarU64: the first byte is a number below 248, or says how many bytes follow.
   | grouped       // One control byte says whether each of the next four takes 1, 2, 4 or 8 bytes.
+
+// Lenient reading also accepts a number that takes more bytes than it needs, as some linkers and
+// protobuf writers leave them. Don't use it on bytes that you hash, sign or compare.
+pub type Strictness = strict | lenient
+
+pub type Problem =
+  | truncated  // The input ends inside the number, or before one that a control byte promised.
+  | padded     // The number takes more bytes than it needs.
+  | overflow   // The number runs past 64 bits.
+
+// `offset` is where the bad number's own bytes start, after any control byte, and `index` counts
+// the numbers before it. Both count from 0, at the start of the whole input.
+pub data Error { problem: Problem, offset: Int, index: Int }
+
+Error is Shown {
+  fn text(self) -> Text {
+    complaint = match @problem {
+      :truncated => "is cut short"
+      :padded => "takes more bytes than it needs"
+      :overflow => "runs past 64 bits"
+    }
+
+    "number {@index}, at byte {@offset}, {complaint}"
+  }
+}

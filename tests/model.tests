@@ -1,6 +1,6 @@
 // A slow, plain version of the three formats. It's written from their descriptions, a byte at a
 // time and in arithmetic that has room to spare, and calls nothing in the package.
-import varints { Scheme }
+import varints { Error, Problem, Scheme, Strictness }
 
 // The digits of n in a base, lowest first. Zero has one digit.
 fn digits(n: u64, base: u64) -> List<u8> {
@@ -38,4 +38,72 @@ pub fn encode(scheme: Scheme, numbers: [u64]) -> List<u8> {
   }
 
   out
+}
+
+// The numbers that come before the first error, and that error.
+pub data Outcome { numbers: List<u64>, error: Error? }
+
+pub fn decode(scheme: Scheme, bytes: [u8], strictness: Strictness) -> Outcome {
+  var numbers = List<u64>(), at = 0, codes = List<Int>()
+  while at < bytes.size or codes.any(code => code != 0) {
+    if scheme == :grouped and codes.is_empty() {
+      codes = List.filled_by(4, slot => Int(bytes[at]) / 4.pow(slot) % 4)
+      at += 1
+    }
+
+    found = match scheme {
+      :continuation => read_continuation(bytes[at..])
+      :prefix => read_prefix(bytes[at..])
+      :grouped => read_fixed(bytes[at..], widths[codes.remove(0)])
+    }
+
+    problem: Problem = match found {
+      :number(n, size) if strictness == :lenient or size == shortest_size(scheme, n) => {
+        numbers.push(n)
+        at += size
+        continue
+      }
+      :number(_, _) => :padded
+      :refused(why) => why
+    }
+
+    return Outcome { numbers, error: Error { problem, offset: at, index: numbers.size } }
+  }
+
+  Outcome { numbers, error: none }
+}
+
+type Found = number(u64, Int) | refused(Problem)
+
+fn shortest_size(scheme: Scheme, n: u64) -> Int {
+  encode(scheme, [n]).size - Int(scheme == :grouped)
+}
+
+fn read_continuation(bytes: [u8]) -> Found {
+  for size in 1..=min(10, bytes.size) {
+    if bytes[size - 1] >= 128 { continue }
+    n = value_of(bytes[..size].map(byte => byte % 128), 128) else return :refused(:overflow)
+    return :number(n, size)
+  }
+
+  :refused(if bytes.size >= 10 { :overflow } else { :truncated })
+}
+
+fn read_prefix(bytes: [u8]) -> Found {
+  if bytes[0] < 248 { return :number(bytes[0], 1) }
+  size = 1 + Int(bytes[0]) - 247
+  if bytes.size < size { return :refused(:truncated) }
+  :number(value_of(bytes[1..size].reversed(), 256) else panic("eight bytes fit"), size)
+}
+
+fn read_fixed(bytes: [u8], size: Int) -> Found {
+  if bytes.size < size { return :refused(:truncated) }
+  :number(value_of(bytes[..size], 256) else panic("eight bytes fit"), size)
+}
+
+// Undoes `digits`, or returns none if the number needs more than 64 bits.
+fn value_of(lowest_first: [u8], base: Int) -> u64? {
+  var total: i128 = 0
+  for digit in reverse lowest_first { total = total * i128(base) + i128(digit) }
+  u64.of(total)
 }

@@ -1,5 +1,7 @@
 // Inputs that several test files share.
 import random
+import varints { Scheme }
+import ./model
 
 // The numbers on both sides of every place where some scheme changes size.
 pub fn edges() -> List<u64> {
@@ -15,4 +17,22 @@ pub data Sample { seed: u32, count: u8, max_bits: Int } where 1 <= max_bits <= 6
 pub fn Sample.numbers(self) -> List<u64> {
   var rng = random.new(Int(@seed))
   List.filled_by(@count, _ => rng.next() >> (63 - rng.below(@max_bits)))
+}
+
+pub type Damage = none_at_all | cut(u16) | set(u16, u8) | zero(u16) | fill(u16, u8)
+
+// A sample's bytes, with one fault somewhere in them. Random bytes would seldom get that far.
+pub fn Sample.damaged(self, scheme: Scheme, damage: Damage) -> List<u8> {
+  var bytes = model.encode(scheme, @numbers())
+  size = bytes.size
+  if size == 0 { return bytes }
+  match damage {
+    :none_at_all => {}
+    :cut(at) => bytes.truncate(Int(at) % size)
+    :set(at, byte) => bytes[Int(at) % size] = byte
+    :zero(at) => bytes[Int(at) % size] = 0
+    :fill(at, count) => bytes[Int(at) % size..min(Int(at) % size + Int(count), size)].fill(0xff)
+  }
+
+  bytes
 }

@@ -1,0 +1,62 @@
+part of varints
+
+// Reads a whole input, which has to end where a number does.
+pub fn decode(scheme: Scheme, bytes: [u8], strictness: Strictness = :strict) -> List<u64>
+    fails Error {
+  var decoder = Decoder { scheme, is_strict: strictness == :strict }, numbers = List<u64>()
+  while decoder.next(bytes) is some(n) { numbers.push(n) }
+  decoder.check_end(bytes)
+  numbers
+}
+
+// A place between two numbers. It moves only when a whole number has been read, so a read that ran
+// out of bytes can be tried again when there are more.
+type Decoder {
+  scheme: Scheme,
+  is_strict: Bool,
+  at: Size = 0,
+  count: Size = 0,  // How many numbers have been read.
+  control: u8 = 0,  // The latest control byte. It stays 0 in a scheme that has none.
+}
+
+// Returns the next number, or none if the bytes end before it does.
+inline fn Decoder.next(edit self, bytes: [u8]) -> u64? fails Error {
+  require @at <= bytes.size
+
+  start = @next_start(bytes)
+  control = if start > @at { bytes[@at] } else { @control }
+  scan: Scan = match @scheme {
+    :continuation => continuation.read(bytes, start, @is_strict)
+    :prefix => prefix.read(bytes, start, @is_strict)
+    :grouped => grouped.read(bytes, start, control, @count % group_size, @is_strict)
+  }
+
+  match scan {
+    :number(n, size) => {
+      @at = start + size
+      @count += 1
+      @control = control
+      n
+    }
+    :short => none
+    :padded => fail @error(:padded, bytes)
+    :overflow => fail @error(:overflow, bytes)
+  }
+}
+
+// Where the next number's own bytes start, which is past a control byte if one comes first.
+inline fn Decoder.next_start(self, bytes: [u8]) -> Size {
+  is_at_control = @scheme == :grouped and @count % group_size == 0 and @at < bytes.size
+  if is_at_control { @at + 1 } else { @at }
+}
+
+// Fails unless the input may end here. It's for when `next` has returned none.
+fn Decoder.check_end(self, bytes: [u8]) fails Error {
+  slot = @count % group_size
+  is_number_promised = slot > 0 and grouped.codes_from(@control, slot) != 0
+  if @at < bytes.size or is_number_promised { fail @error(:truncated, bytes) }
+}
+
+fn Decoder.error(self, problem: Problem, bytes: [u8]) -> Error {
+  Error { problem, offset: @next_start(bytes), index: @count }
+}
