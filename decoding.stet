@@ -3,8 +3,23 @@ part of varints
 // Reads a whole input, which has to end where a number does.
 pub fn decode(scheme: Scheme, bytes: [u8], strictness: Strictness = :strict) -> List<u64>
     fails Error {
-  var decoder = Decoder { scheme, is_strict: strictness == :strict }, numbers = List<u64>()
-  while decoder.next(bytes) is some(n) { numbers.push(n) }
+  decode_by(scheme, bytes, strictness, n => n)
+}
+
+// Like `decode`, for what `encode_signed` wrote.
+pub fn decode_signed(scheme: Scheme, bytes: [u8], strictness: Strictness = :strict) -> List<Int>
+    fails Error {
+  decode_by(scheme, bytes, strictness, unzigzag)
+}
+
+fn decode_by<T: Plain>(
+  scheme: Scheme,
+  bytes: [u8],
+  strictness: Strictness,
+  from_unsigned: pure fn(u64) -> T,
+) -> List<T> fails Error {
+  var decoder = Decoder { scheme, is_strict: strictness == :strict }, numbers = List<T>()
+  while decoder.next(bytes) is some(n) { numbers.push(from_unsigned(n)) }
   decoder.check_end(bytes)
   numbers
 }

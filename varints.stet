@@ -42,3 +42,9 @@ Error is Shown {
     "number {@index}, at byte {@offset}, {complaint}"
   }
 }
+
+// Numbers 0, -1, 1, -2 and so on as 0, 1, 2, 3. It's how every scheme writes a signed number.
+pub inline fn zigzag(n: Int) -> u64 { (u64.wrap(n) <<% 1) ^ u64.wrap(n >> 63) }
+
+// Undoes `zigzag`.
+pub inline fn unzigzag(n: u64) -> Int { Int(n >> 1) ^ -Int(n & 1) }

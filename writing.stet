@@ -1,16 +1,23 @@
 part of varints
 
 // Returns the one spelling of these numbers that strict reading accepts.
-pub fn encode(scheme: Scheme, numbers: [u64]) -> List<u8> {
+pub fn encode(scheme: Scheme, numbers: [u64]) -> List<u8> { encode_by(scheme, numbers, n => n) }
+
+// Like `encode`, for signed numbers. Those near zero are short, on either side of it.
+pub fn encode_signed(scheme: Scheme, numbers: [Int]) -> List<u8> {
+  encode_by(scheme, numbers, zigzag)
+}
+
+fn encode_by<T>(scheme: Scheme, numbers: [T], to_unsigned: pure fn(T) -> u64) -> List<u8> {
   var out = List<u8>()
   match scheme {
-    :continuation => for n in numbers { continuation.write(edit out, n) }
-    :prefix => for n in numbers { prefix.write(edit out, n) }
+    :continuation => for n in numbers { continuation.write(edit out, to_unsigned(n)) }
+    :prefix => for n in numbers { prefix.write(edit out, to_unsigned(n)) }
     :grouped => for start in 0..numbers.size by group_size {
       count = min(group_size, numbers.size - start)
       var group = [u64(0); group_size]
       for slot in 0..group_size {
-        if slot < count { group[slot] = numbers[start + slot] }
+        if slot < count { group[slot] = to_unsigned(numbers[start + slot]) }
       }
 
       grouped.write(edit out, group, count)
