@@ -19,7 +19,7 @@ fn decode_by<T: Plain>(
   from_unsigned: pure fn(u64) -> T,
 ) -> List<T> fails Error {
   var decoder = Decoder { scheme, is_strict: strictness == :strict }, numbers = List<T>()
-  while decoder.next(bytes) is some(n) { numbers.push(from_unsigned(n)) }
+  decoder.read_all(bytes, edit numbers, from_unsigned)
   decoder.check_end(bytes)
   numbers
 }
@@ -29,9 +29,22 @@ fn decode_by<T: Plain>(
 type Decoder {
   scheme: Scheme,
   is_strict: Bool,
+  dropped: Size = 0,  // How many bytes of the input came before those that it's given now.
   at: Size = 0,
   count: Size = 0,  // How many numbers have been read.
   control: u8 = 0,  // The latest control byte. It stays 0 in a scheme that has none.
+}
+
+// Appends numbers until the bytes run out, or one is refused.
+fn Decoder.read_all<T: Plain>(
+  edit self,
+  bytes: [u8],
+  edit out: List<T>,
+  from_unsigned: pure fn(u64) -> T,
+) fails Error {
+  require @at <= bytes.size
+
+  while @next(bytes) is some(n) { out.push(from_unsigned(n)) }
 }
 
 // Returns the next number, or none if the bytes end before it does.
@@ -73,5 +86,5 @@ fn Decoder.check_end(self, bytes: [u8]) fails Error {
 }
 
 fn Decoder.error(self, problem: Problem, bytes: [u8]) -> Error {
-  Error { problem, offset: @next_start(bytes), index: @count }
+  Error { problem, offset: @dropped + @next_start(bytes), index: @count }
 }

@@ -5,7 +5,7 @@
 
 pub module
 
-part writing, decoding
+part writing, decoding, reader
 
 import ./schemes/continuation
 import ./schemes/grouped { group_size }
@@ -26,6 +26,7 @@ pub type Problem =
   | truncated  // The input ends inside the number, or before one that a control byte promised.
   | padded     // The number takes more bytes than it needs.
   | overflow   // The number runs past 64 bits.
+  | unread     // `Reader.finish` found a whole number that its caller hadn't taken.
 
 // `offset` is where the bad number's own bytes start, after any control byte, and `index` counts
 // the numbers before it. Both count from 0, at the start of the whole input.
@@ -37,6 +38,7 @@ Error is Shown {
       :truncated => "is cut short"
       :padded => "takes more bytes than it needs"
       :overflow => "runs past 64 bits"
+      :unread => "was left unread"
     }
 
     "number {@index}, at byte {@offset}, {complaint}"

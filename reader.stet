@@ -1,0 +1,58 @@
+part of varints
+
+// Reads an input that arrives in pieces, which may be cut anywhere. Push a piece, take numbers
+// until it asks for more, and call `finish` when the input ends. Only `finish` can tell that the
+// input was cut short. A reader never moves past a bad number, so every later read fails in the
+// same way.
+pub type Reader { decoder: Decoder, buffer: List<u8> }
+  claim @decoder.at <= @buffer.size
+
+pub type Step<T> = value(T) | need_more
+
+pub fn Reader.new(scheme: Scheme, strictness: Strictness = :strict) -> Reader {
+  Reader { decoder: Decoder { scheme, is_strict: strictness == :strict }, buffer: [] }
+}
+
+// Adds the next piece of the input. The reader keeps a copy until its numbers have been taken.
+pub fn Reader.push(edit self, piece: [u8]) {
+  // Waiting until half has been read keeps the cost linear, if the caller's reads lag behind.
+  used = @decoder.at
+  if used >= @buffer.size - used {
+    @buffer.remove_range(0, used)
+    @decoder.dropped += used
+    @decoder.at = 0
+  }
+
+  @buffer.extend(piece)
+}
+
+// Returns the next number as soon as its last byte has been pushed.
+pub fn Reader.next(edit self) -> Step<u64> fails Error {
+  if @decoder.next(@buffer) is some(n) { :value(n) } else { :need_more }
+}
+
+// Like `next`, for a signed number.
+pub fn Reader.next_signed(edit self) -> Step<Int> fails Error {
+  if @decoder.next(@buffer) is some(n) { :value(unzigzag(n)) } else { :need_more }
+}
+
+// Appends every number that's ready, which is faster than calling `next` for each. If it fails, it
+// has appended the numbers before the bad one.
+pub fn Reader.read_into(edit self, edit out: List<u64>) fails Error {
+  @decoder.read_all(@buffer, edit out, n => n)
+}
+
+// Like `read_into`, for signed numbers.
+pub fn Reader.read_signed_into(edit self, edit out: List<Int>) fails Error {
+  @decoder.read_all(@buffer, edit out, unzigzag)
+}
+
+// How many bytes of the input the numbers that were taken have used.
+pub fn Reader.offset(self) -> Int { @decoder.dropped + @decoder.at }
+
+// Call this when there's no more input. It fails unless the numbers that were taken are all of it.
+pub fn Reader.finish(self) fails Error {
+  var ahead = copy @decoder
+  if ahead.next(@buffer) is not none { fail @decoder.error(:unread, @buffer) }
+  @decoder.check_end(@buffer)
+}
