@@ -5,7 +5,7 @@
 
 pub module
 
-part writing, decoding, reader
+part writing, decoding, reader, advice
 
 import ./schemes/continuation
 import ./schemes/grouped { group_size }
