@@ -44,7 +44,21 @@ fn Decoder.read_all<T: Plain>(
 ) fails Error {
   require @at <= bytes.size
 
-  while @next(bytes) is some(n) { out.push(from_unsigned(n)) }
+  loop {
+    // A scheme's fast loop does most of the work, and `next` does what it leaves.
+    before = out.size
+    match @scheme {
+      :continuation => @at = continuation.read_run(bytes, @at, @is_strict, edit out, from_unsigned)
+      :prefix => @at = prefix.read_run(bytes, @at, @is_strict, edit out, from_unsigned)
+      :grouped => if @count % group_size == 0 {
+        @at = grouped.read_run(bytes, @at, @is_strict, edit out, from_unsigned)
+      }
+    }
+
+    @count += out.size - before
+    n = @next(bytes) else return
+    out.push(from_unsigned(n))
+  }
 }
 
 // Returns the next number, or none if the bytes end before it does.

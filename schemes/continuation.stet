@@ -1,7 +1,9 @@
 // LEB128. Each byte holds seven bits of the number, lowest first, and its top bit is set if another
 // byte follows.
+import masks
 import ./words { NumberSize, Scan }
 
+const block_size = 64
 const top_bits: u64 = 0x8080_8080_8080_8080
 
 pub inline fn size_of(n: u64) -> NumberSize { ((n | 1).bit_width() + 6) / 7 }
@@ -30,8 +32,61 @@ pub inline fn read(bytes: [u8], at: Size, is_strict: Bool) -> Scan {
   if is_strict and size != size_of(n) { :padded } else { :number(n, size) }
 }
 
+// Appends the numbers from `from` on, and returns where it stopped. It leaves the last few, and any
+// that's refused, to `read`. Finding all the ends in 64 bytes at once means that no number has to
+// wait for the size of the one before it.
+pub simd fn read_run<T: Plain>(
+  bytes: [u8],
+  from: Size,
+  is_strict: Bool,
+  edit out: List<T>,
+  convert: pure fn(u64) -> T,
+) -> Size {
+  require from <= bytes.size
+
+  var at = from, first_words = [u64(0); block_size], high_bits = [u64(0); block_size]
+  while at + block_size + 8 <= bytes.size {
+    block = at
+    var last_bytes = masks.bitmask_x64(k => bytes[block + k] < 0x80)
+    if last_bytes == u64.max_value() {
+      for k in 0..block_size { out.push(convert(bytes[block + k])) }
+      at += block_size
+      continue
+    }
+
+    zeros = masks.bitmask_x64(k => bytes[block + k] == 0)
+    is_padded = (zeros & (~last_bytes <<% 1)) != 0
+    if last_bytes == 0 or (is_strict and is_padded) { break }
+
+    var count = 0, is_refused = false
+    while last_bytes != 0 {
+      end = block + masks.first_set_bit(last_bytes) + 1
+      last_bytes = masks.clear_first_set_bit(last_bytes)
+      if end - at <= 8 {
+        first_words[count] = words.first_bytes(bytes.load_le64(at), end - at)
+        high_bits[count] = 0
+      } else if read_long(bytes, at, 0, is_strict) is :number(high, _) {
+        first_words[count] = bytes.load_le64(at)
+        high_bits[count] = high
+      } else {
+        is_refused = true
+        break
+      }
+
+      count += 1
+      at = end
+    }
+
+    // This is a loop of its own so that it's vectorized.
+    for i in 0..count { out.push(convert(gather(first_words[i]) | high_bits[i])) }
+    if is_refused { break }
+  }
+
+  at
+}
+
 // Finishes a number whose first eight bytes all said that more follow, and held the bits in `low`.
-fn read_long(bytes: [u8], at: Size, low: u64, is_strict: Bool) -> Scan {
+inline fn read_long(bytes: [u8], at: Size, low: u64, is_strict: Bool) -> Scan {
   ninth = bytes.get(at + 8) else return :short
   n = low | (u64(ninth & 0x7f) << 56)
   if ninth < 0x80 {

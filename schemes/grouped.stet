@@ -1,9 +1,15 @@
 // A control byte, and then four numbers, each with its lowest byte first. The control byte has a
 // code of two bits for each number, lowest first, which says that it takes 1, 2, 4 or 8 bytes. The
 // last group may have fewer numbers, and then the codes that it doesn't use are 0.
+import arrays
 import ./words { Scan, WordSize }
 
 pub const group_size = 4
+const max_group_bytes = 1 + 8 * group_size
+
+// The range of numbers that each code is for.
+const smallest: [u64; 4] = [0, 1 << 8, 1 << 16, 1 << 32]
+const largest: [u64; 4] = [0xff, 0xffff, 0xffff_ffff, 0xffff_ffff_ffff_ffff]
 
 // A number's place in its group.
 pub type Slot = Int where 0 <= it < group_size
@@ -38,4 +44,34 @@ pub inline fn read(bytes: [u8], at: Size, control: u8, slot: Slot, is_strict: Bo
   if at + size > bytes.size { return :short }
   n = words.first_bytes(words.load(bytes, at), size)
   if is_strict and size != size_of(n) { :padded } else { :number(n, size) }
+}
+
+// Appends whole groups, starting with the one whose control byte is at `from`, and returns where it
+// stopped. It leaves the last few, and any with a number that's refused, to `read`.
+pub simd fn read_run<T: Plain>(
+  bytes: [u8],
+  from: Size,
+  is_strict: Bool,
+  edit out: List<T>,
+  convert: pure fn(u64) -> T,
+) -> Size {
+  require from <= bytes.size
+
+  var at = from
+  while at + max_group_bytes <= bytes.size {
+    control = bytes[at]
+    var group = [u64(0); group_size], end = at + 1, is_padded = false
+    for slot in 0..group_size {
+      code = Int(codes_from(control, slot) & 3)
+      group[slot] = bytes.load_le64(end) & largest[code]
+      is_padded |= group[slot] < smallest[code]
+      end += 1 << code
+    }
+
+    if is_strict & is_padded { break }
+    out.extend(arrays.map(group, convert))
+    at = end
+  }
+
+  at
 }

@@ -1,9 +1,14 @@
 // VarU64. A first byte below 248 is the number itself. One from 248 to 255 says that 1 to 8 bytes
 // follow, which hold the number, highest first. So spellings sort as their numbers do.
+import masks
 import ./words { NumberSize, Scan }
 
 // The largest number that's its own first byte. A larger first byte is this plus a length.
 const max_small = 247
+const block_size = 32
+
+// The smallest number that needs each length after its first byte.
+const smallest: [u64; 9] = [0, 248, 1 << 8, 1 << 16, 1 << 24, 1 << 32, 1 << 40, 1 << 48, 1 << 56]
 
 pub inline fn size_of(n: u64) -> NumberSize { 1 + Int(n > max_small) * words.size_of(n) }
 
@@ -27,4 +32,37 @@ pub inline fn read(bytes: [u8], at: Size, is_strict: Bool) -> Scan {
   if at + 1 + length > bytes.size { return :short }
   n = words.load(bytes, at + 1).swap_bytes() >> (64 - 8 * length)
   if is_strict and 1 + length != size_of(n) { :padded } else { :number(n, 1 + length) }
+}
+
+// Appends the numbers from `from` on, and returns where it stopped. It leaves the last few, and any
+// that's refused, to `read`. Small and large numbers take the same path here, since a branch
+// between them is hard to predict.
+pub simd fn read_run<T: Plain>(
+  bytes: [u8],
+  from: Size,
+  is_strict: Bool,
+  edit out: List<T>,
+  convert: pure fn(u64) -> T,
+) -> Size {
+  require from <= bytes.size
+
+  var at = from
+  while at + block_size + 8 <= bytes.size {
+    block = at
+    if masks.bitmask_x32(k => bytes[block + k] > max_small) == 0 {
+      for k in 0..block_size { out.push(convert(bytes[block + k])) }
+      at += block_size
+      continue
+    }
+
+    while at < block + block_size {
+      length = max(Int(bytes[at]) - max_small, 0)
+      n = bytes.load_be64(at + min(length, 1)) >> (64 - 8 * max(length, 1))
+      if is_strict & (n < smallest[length]) { return at }
+      out.push(convert(n))
+      at += 1 + length
+    }
+  }
+
+  at
 }

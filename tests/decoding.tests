@@ -91,3 +91,30 @@ test "damaged bytes are read as the model reads them" (sample: Sample, damage: D
     for strictness in Strictness.all { check_against_model(scheme, bytes, strictness) }
   }
 }
+
+// The largest number that would fit in fewer bytes, padded to each size, and some that overflow. In
+// the grouped scheme, each is a whole group.
+fn bad_spellings(scheme: Scheme) -> List<List<u8>> {
+  ones = List.filled(80, u8(0xff))
+  match scheme {
+    :continuation =>
+      (List.filled_by(9, i => ones[..=i] + [0]) + [ones[..9] + [2], ones[..10] + [0], ones + [1]])
+    :prefix => List.filled_by(7, i => [u8(249 + i), 0] + ones[..=i]) + [[u8(248), 247]]
+    :grouped => List.filled_by(12, i => {
+      (slot, code) = (i % 4, 1 + i / 4)
+      half = 2.pow(code - 1)
+      [u8(code * 4.pow(slot))] + ones[..slot + half] + List.filled(half, u8(0)) + ones[..3 - slot]
+    })
+  }
+}
+
+test "the fast loops find each bad spelling, wherever it falls in a block" {
+  scheme = each(Scheme.all)
+  bad = each(bad_spellings(scheme))
+  after = model.encode(scheme, List.filled(80, u64(1)))
+  for count in 0..=66 by if scheme == :grouped { 32 } else { 1 } {
+    bytes = model.encode(scheme, List.filled(count, u64(1))) + bad + after
+    expect decode(scheme, bytes) fails Error { .. }
+    for strictness in Strictness.all { check_against_model(scheme, bytes, strictness) }
+  }
+}
