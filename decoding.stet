@@ -24,15 +24,22 @@ fn decode_by<T: Plain>(
   numbers
 }
 
+// An input that comes in pieces can be longer than any list.
+type Count = Int where it >= 0
+
+inline fn add_count(count: Count, more: Size) -> Count {
+  count.checked_add(more) else panic("an input has fewer than 2^63 bytes")
+}
+
 // A place between two numbers. It moves only when a whole number has been read, so a read that ran
 // out of bytes can be tried again when there are more.
 type Decoder {
   scheme: Scheme,
   is_strict: Bool,
-  dropped: Size = 0,  // How many bytes of the input came before those that it's given now.
+  dropped: Count = 0,  // How many bytes of the input came before those that it's given now.
   at: Size = 0,
-  count: Size = 0,  // How many numbers have been read.
-  control: u8 = 0,  // The latest control byte. It stays 0 in a scheme that has none.
+  count: Count = 0,  // How many numbers have been read.
+  control: u8 = 0,   // The latest control byte. It stays 0 in a scheme that has none.
 }
 
 // Appends numbers until the bytes run out, or one is refused.
@@ -44,7 +51,11 @@ fn Decoder.read_all<T: Plain>(
 ) fails Error {
   require @at <= bytes.size
 
+  claim terminates
+
   loop {
+    decreases bytes.size - @at
+
     // A scheme's fast loop does most of the work, and `next` does what it leaves.
     before = out.size
     match @scheme {
@@ -55,7 +66,7 @@ fn Decoder.read_all<T: Plain>(
       }
     }
 
-    @count += out.size - before
+    @count = add_count(@count, out.size - before)
     n = @next(bytes) else return
     out.push(from_unsigned(n))
   }
@@ -76,7 +87,7 @@ inline fn Decoder.next(edit self, bytes: [u8]) -> u64? fails Error {
   match scan {
     :number(n, size) => {
       @at = start + size
-      @count += 1
+      @count = add_count(@count, 1)
       @control = control
       n
     }
@@ -100,5 +111,5 @@ fn Decoder.check_end(self, bytes: [u8]) fails Error {
 }
 
 fn Decoder.error(self, problem: Problem, bytes: [u8]) -> Error {
-  Error { problem, offset: @dropped + @next_start(bytes), index: @count }
+  Error { problem, offset: add_count(@dropped, @next_start(bytes)), index: @count }
 }

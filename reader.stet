@@ -19,7 +19,7 @@ pub fn Reader.push(edit self, piece: [u8]) {
   used = @decoder.at
   if used >= @buffer.size - used {
     @buffer.remove_range(0, used)
-    @decoder.dropped += used
+    @decoder.dropped = add_count(@decoder.dropped, used)
     @decoder.at = 0
   }
 
@@ -48,7 +48,7 @@ pub fn Reader.read_signed_into(edit self, edit out: List<Int>) fails Error {
 }
 
 // How many bytes of the input the numbers that were taken have used.
-pub fn Reader.offset(self) -> Int { @decoder.dropped + @decoder.at }
+pub fn Reader.offset(self) -> Int { add_count(@decoder.dropped, @decoder.at) }
 
 // Call this when there's no more input. It fails unless the numbers that were taken are all of it.
 pub fn Reader.finish(self) fails Error {

@@ -5,6 +5,8 @@
 
 pub module
 
+must only panic explicitly
+
 part writing, decoding, reader, advice
 
 import ./schemes/continuation

@@ -44,8 +44,12 @@ pub simd fn read_run<T: Plain>(
 ) -> Size {
   require from <= bytes.size
 
+  claim from <= result <= bytes.size
+
   var at = from, first_words = [u64(0); block_size], high_bits = [u64(0); block_size]
   while at + block_size + 8 <= bytes.size {
+    decreases bytes.size - at
+
     block = at
     var last_bytes = masks.bitmask_x64(k => bytes[block + k] < 0x80)
     if last_bytes == u64.max_value() {
@@ -60,6 +64,8 @@ pub simd fn read_run<T: Plain>(
 
     var count = 0, is_refused = false
     while last_bytes != 0 {
+      invariant at > block or last_bytes != 0
+
       end = block + masks.first_set_bit(last_bytes) + 1
       last_bytes = masks.clear_first_set_bit(last_bytes)
       if end - at <= 8 {

@@ -57,6 +57,8 @@ pub simd fn read_run<T: Plain>(
 ) -> Size {
   require from <= bytes.size
 
+  claim from <= result <= bytes.size
+
   var at = from
   while at + max_group_bytes <= bytes.size {
     control = bytes[at]

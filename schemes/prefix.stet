@@ -46,6 +46,8 @@ pub simd fn read_run<T: Plain>(
 ) -> Size {
   require from <= bytes.size
 
+  claim from <= result <= bytes.size
+
   var at = from
   while at + block_size + 8 <= bytes.size {
     block = at
