@@ -1,15 +1,34 @@
 // LEB128. Each byte holds seven bits of the number, lowest first, and its top bit is set if another
 // byte follows.
+part proofs/continuation
+
 import masks
 import ./words { NumberSize, Scan }
 
 const block_size = 64
 const top_bits: u64 = 0x8080_8080_8080_8080
 
+// Whether the bytes at `at` are the spelling of n.
+pub spec fn is_spelled_at(bytes: [u8], at: Int, n: u64) -> Bool {
+  if at < 0 or at + size_of(n) > bytes.size { return false }
+  every k in 0..10 { k >= size_of(n) or bytes[at + k] == spelled_byte(n, k) }
+}
+
+spec fn spelled_byte(n: u64, k: Int) -> u8 {
+  require 0 <= k < 10
+
+  rest = n >> (7 * k)
+  if rest < 0x80 { u8.wrap(rest) } else { u8.wrap(rest) | 0x80 }
+}
+
 pub inline fn size_of(n: u64) -> NumberSize { ((n | 1).bit_width() + 6) / 7 }
 
 pub inline fn write(edit out: List<u8>, n: u64) {
+  claim out.size == old out.size + size_of(n) and out[..old out.size] == old out
+  claim is_spelled_at(out, old out.size, n)
+
   size = size_of(n)
+  proof written_words_are_spelling(n, size)
   if size <= 8 {
     words.append(edit out, spread(n) | ((top_bits >> 8) >> (64 - 8 * size)), size)
   } else {

@@ -1,6 +1,8 @@
 // A control byte, and then four numbers, each with its lowest byte first. The control byte has a
 // code of two bits for each number, lowest first, which says that it takes 1, 2, 4 or 8 bytes. The
 // last group may have fewer numbers, and then the codes that it doesn't use are 0.
+part proofs/grouped
+
 import arrays
 import ./words { Scan, WordSize }
 
@@ -15,6 +17,21 @@ const largest: [u64; 4] = [0xff, 0xffff, 0xffff_ffff, 0xffff_ffff_ffff_ffff]
 pub type Slot = Int where 0 <= it < group_size
 type Code = Int where 0 <= it <= 3
 
+// Whether the bytes at `at` are the spelling of n, apart from its code.
+pub spec fn is_spelled_at(bytes: [u8], at: Int, n: u64) -> Bool {
+  if at < 0 or at + size_of(n) > bytes.size { return false }
+  every k in 0..8 { k >= size_of(n) or bytes[at + k] == byte_of(n, k) }
+}
+
+// How far a slot's bytes are from its group's control byte.
+pub spec fn offset_of(group: [u64; group_size], slot: Int) -> Int {
+  require 0 <= slot <= group_size
+
+  claim result >= 1
+
+  if slot == 0 { 1 } else { offset_of(group, slot - 1) + size_of(group[slot - 1]) }
+}
+
 inline fn code_of(n: u64) -> Code { Int(n > 0xff) + Int(n > 0xffff) + Int(n > 0xffff_ffff) }
 
 // The size of a number, without its share of the control byte.
@@ -27,6 +44,16 @@ pub inline fn codes_from(control: u8, slot: Slot) -> u8 { control >> (2 * slot) 
 pub inline fn write(edit out: List<u8>, group: [u64; group_size], count: Int) {
   require 1 <= count <= group_size
 
+  spec start = old out.size
+  claim out.size == start + offset_of(group, count) and out[..start] == old out
+  claim every slot in 0..group_size {
+    codes_from(out[start], slot) & 3 == if slot < count { code_of(group[slot]) } else { 0 }
+  }
+
+  claim every slot in 0..count {
+    is_spelled_at(out, start + offset_of(group, slot), group[slot])
+  }
+
   var control: u8 = 0
   for slot in 0..group_size {
     if slot < count { control |= u8(code_of(group[slot])) << (2 * slot) }
@@ -34,6 +61,12 @@ pub inline fn write(edit out: List<u8>, group: [u64; group_size], count: Int) {
 
   out.push(control)
   for slot in 0..group_size {
+    invariant out.size == start + offset_of(group, min(slot, count))
+    invariant out.size > start and out[..start] == old out and out[start] == control
+    invariant every done in 0..min(slot, count) {
+      is_spelled_at(out, start + offset_of(group, done), group[done])
+    }
+
     if slot < count { words.append(edit out, group[slot], size_of(group[slot])) }
   }
 }

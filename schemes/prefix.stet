@@ -1,5 +1,7 @@
 // VarU64. A first byte below 248 is the number itself. One from 248 to 255 says that 1 to 8 bytes
 // follow, which hold the number, highest first. So spellings sort as their numbers do.
+part proofs/prefix
+
 import masks
 import ./words { NumberSize, Scan }
 
@@ -10,13 +12,29 @@ const block_size = 32
 // The smallest number that needs each length after its first byte.
 const smallest: [u64; 9] = [0, 248, 1 << 8, 1 << 16, 1 << 24, 1 << 32, 1 << 40, 1 << 48, 1 << 56]
 
+// Whether the bytes at `at` are the spelling of n.
+pub spec fn is_spelled_at(bytes: [u8], at: Int, n: u64) -> Bool {
+  length = size_of(n) - 1
+  if at < 0 or at + 1 + length > bytes.size { return false }
+  if n <= max_small { return bytes[at] == n }
+  bytes[at] == max_small + length and every k in 0..8 {
+    if k < length { bytes[at + 1 + k] == byte_of(n, length - 1 - k) }
+  }
+}
+
 pub inline fn size_of(n: u64) -> NumberSize { 1 + Int(n > max_small) * words.size_of(n) }
 
 pub inline fn write(edit out: List<u8>, n: u64) {
+  claim out.size == old out.size + size_of(n) and out[..old out.size] == old out
+  claim is_spelled_at(out, old out.size, n)
+
   length = words.size_of(n)
   digits = (n <<% (64 - 8 * length)).swap_bytes()
   first = if n <= max_small { n } else { u64(max_small + length) }
+  proof digits_are_spelled(n, length)
   if length < 8 {
+    proof shift_makes_room(first, digits)
+    prove size_of(n) == if n <= max_small { 1 } else { 1 + length }
     words.append(edit out, first | (digits <<% 8), size_of(n))
   } else {
     out.push(u8(first))

@@ -18,11 +18,16 @@ pub inline fn size_of(word: u64) -> WordSize { ((word | 1).bit_width() + 7) / 8 
 pub inline fn load(bytes: [u8], at: Size) -> u64 {
   require at <= bytes.size
 
+  claim every k in 0..8 { byte_of(result, k) == (bytes.get(at + k) else 0) }
+
   if at + 8 <= bytes.size { bytes.load_le64(at) } else { bytes[at..].load_le64_padded() }
 }
 
 // Appends the first `size` bytes of a word.
 pub inline fn append(edit out: List<u8>, word: u64, size: WordSize) {
+  claim out.size == old out.size + size and out[..old out.size] == old out
+  claim every k in 0..size { out[old out.size + k] == byte_of(word, k) }
+
   end = out.size + size
   out.put_le64(word)
   out.truncate(end)

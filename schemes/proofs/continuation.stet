@@ -1,0 +1,92 @@
+part of continuation
+
+// Reading a number's spelling gives that number, whatever comes before and after it.
+pub proof fn reads_back(bytes: [u8], at: Size, n: u64, is_strict: Bool) {
+  require is_spelled_at(bytes, at, n)
+
+  claim read(bytes, at, is_strict) == :number(n, size_of(n))
+
+  word = words.load(bytes, at)
+  prove starts_spelling(word, n)
+  if size_of(n) <= 8 {
+    short_spelling_is_read(word, n)
+  } else {
+    long_spelling_is_read(word, n)
+    prove bytes[at + 8] == spelled_byte(n, 8)
+    prove size_of(n) == 9 or bytes[at + 9] == spelled_byte(n, 9)
+    last_bytes_are_read(n, gather(word), bytes[at + 8])
+    prove read_long(bytes, at, gather(word), is_strict) == :number(n, size_of(n))
+  }
+}
+
+// Strict reading accepts nothing but a number's spelling.
+pub proof fn has_one_spelling(bytes: [u8], at: Size) {
+  require at <= bytes.size
+
+  claim if read(bytes, at, true) is :number(n, size) {
+    size == size_of(n) and is_spelled_at(bytes, at, n)
+  }
+
+  word = words.load(bytes, at)
+  if read(bytes, at, true) is :number(n, size) {
+    if (~word & top_bits) != 0 {
+      short_read_is_spelling(word, size)
+    } else {
+      long_read_is_spelling(word, bytes[at + 8], n)
+    }
+
+    prove size == size_of(n) and starts_spelling(word, n)
+  }
+}
+
+// Whether a word has as much of n's spelling as fits in it.
+spec fn starts_spelling(word: u64, n: u64) -> Bool {
+  every k in 0..8 { k >= size_of(n) or byte_of(word, k) == spelled_byte(n, k) }
+}
+
+proof fn written_words_are_spelling(n: u64, size: NumberSize) {
+  require size == size_of(n)
+
+  claim size > 8 or starts_spelling(spread(n) | ((top_bits >> 8) >> (64 - 8 * size)), n) by bits
+  claim size <= 8 or starts_spelling(spread(n) | top_bits, n) by bits
+  claim size <= 8 or byte_of((n >> 56) | 0x100, 0) == spelled_byte(n, 8) by bits
+  claim size <= 9 or byte_of((n >> 56) | 0x100, 1) == spelled_byte(n, 9) by bits
+}
+
+proof fn short_spelling_is_read(word: u64, n: u64) {
+  require size_of(n) <= 8, starts_spelling(word, n)
+
+  claim (~word & top_bits) != 0 by bits
+  claim (~word & top_bits).trailing_zeros() / 8 + 1 == size_of(n) by bits
+  claim gather(words.first_bytes(word, size_of(n))) == n by bits
+}
+
+proof fn long_spelling_is_read(word: u64, n: u64) {
+  require size_of(n) > 8, starts_spelling(word, n)
+
+  claim (~word & top_bits) == 0 by bits
+  claim gather(word) == (n & 0x00ff_ffff_ffff_ffff) by bits
+}
+
+proof fn last_bytes_are_read(n: u64, low: u64, ninth: u8) {
+  require size_of(n) > 8, low == (n & 0x00ff_ffff_ffff_ffff), ninth == spelled_byte(n, 8)
+
+  claim ninth != 0 and (ninth < 0x80) == (size_of(n) == 9) by bits
+  claim size_of(n) == 9 or spelled_byte(n, 9) == 1 by bits
+  claim n == low | (u64(ninth & 0x7f) << 56) | (if ninth < 0x80 { 0 } else { u64(1) << 63 }) by bits
+}
+
+proof fn short_read_is_spelling(word: u64, size: words.WordSize) {
+  require (~word & top_bits).trailing_zeros() / 8 + 1 == size
+  require size == size_of(gather(words.first_bytes(word, size)))
+
+  claim starts_spelling(word, gather(words.first_bytes(word, size))) by bits
+}
+
+proof fn long_read_is_spelling(word: u64, ninth: u8, n: u64) {
+  require (~word & top_bits) == 0, ninth != 0
+  require n == gather(word) | (u64(ninth) << 56)
+
+  claim starts_spelling(word, n) by bits
+  claim size_of(n) == (if ninth < 0x80 { 9 } else { 10 }) and spelled_byte(n, 8) == ninth by bits
+}

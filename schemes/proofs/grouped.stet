@@ -1,0 +1,39 @@
+part of grouped
+
+// Reading a number's spelling under its code gives that number, whatever comes before and after it.
+pub proof fn reads_back(bytes: [u8], at: Size, control: u8, slot: Slot, n: u64, is_strict: Bool) {
+  require is_spelled_at(bytes, at, n), codes_from(control, slot) & 3 == code_of(n)
+
+  claim read(bytes, at, control, slot, is_strict) == :number(n, size_of(n))
+
+  word = words.load(bytes, at)
+  prove starts_with_bytes(word, n, size_of(n))
+  bytes_are_read(word, n)
+}
+
+// Strict reading accepts nothing but a number's spelling, under its own code.
+pub proof fn has_one_spelling(bytes: [u8], at: Size, control: u8, slot: Slot) {
+  claim if read(bytes, at, control, slot, true) is :number(n, size) {
+    size == size_of(n)
+      and is_spelled_at(bytes, at, n)
+      and codes_from(control, slot) & 3 == code_of(n)
+  }
+
+  if read(bytes, at, control, slot, true) is :number(n, size) {
+    read_has_bytes(words.load(bytes, at), size)
+  }
+}
+
+spec fn starts_with_bytes(word: u64, n: u64, size: WordSize) -> Bool {
+  every k in 0..8 { k >= size or byte_of(word, k) == byte_of(n, k) }
+}
+
+proof fn bytes_are_read(word: u64, n: u64) {
+  require starts_with_bytes(word, n, size_of(n))
+
+  claim words.first_bytes(word, size_of(n)) == n by bits
+}
+
+proof fn read_has_bytes(word: u64, size: WordSize) {
+  claim starts_with_bytes(word, words.first_bytes(word, size), size) by bits
+}

@@ -1,0 +1,59 @@
+part of prefix
+
+// Reading a number's spelling gives that number, whatever comes before and after it.
+pub proof fn reads_back(bytes: [u8], at: Size, n: u64, is_strict: Bool) {
+  require is_spelled_at(bytes, at, n)
+
+  claim read(bytes, at, is_strict) == :number(n, size_of(n))
+
+  if n > max_small {
+    word = words.load(bytes, at + 1)
+    length = words.size_of(n)
+    prove size_of(n) == 1 + length
+    prove has_digits(word, n, length)
+    digits_are_read(word, n, length)
+  }
+}
+
+// Strict reading accepts nothing but a number's spelling.
+pub proof fn has_one_spelling(bytes: [u8], at: Size) {
+  require at <= bytes.size
+
+  claim if read(bytes, at, true) is :number(n, size) {
+    size == size_of(n) and is_spelled_at(bytes, at, n)
+  }
+
+  if read(bytes, at, true) is :number(n, size) and size > 1 {
+    word = words.load(bytes, at + 1)
+    read_has_digits(word, size - 1)
+    prove has_digits(word, n, size - 1)
+  }
+}
+
+// Whether a word starts with the low `length` bytes of n, highest first.
+spec fn has_digits(word: u64, n: u64, length: words.WordSize) -> Bool {
+  every k in 0..8 {
+    k >= length or byte_of(word, k) == byte_of(n, length - 1 - k)
+  }
+}
+
+proof fn digits_are_spelled(n: u64, length: words.WordSize) {
+  claim has_digits((n <<% (64 - 8 * length)).swap_bytes(), n, length) by { cases length }
+}
+
+proof fn digits_are_read(word: u64, n: u64, length: words.WordSize) {
+  require length == words.size_of(n), has_digits(word, n, length)
+
+  claim word.swap_bytes() >> (64 - 8 * length) == n by { cases length }
+}
+
+proof fn read_has_digits(word: u64, length: words.WordSize) {
+  claim has_digits(word, word.swap_bytes() >> (64 - 8 * length), length) by { cases length }
+}
+
+proof fn shift_makes_room(first: u64, digits: u64) {
+  require first <= 0xff
+
+  claim byte_of(first | (digits <<% 8), 0) == first by bits
+  claim every k in 1..8 { byte_of(first | (digits <<% 8), k) == byte_of(digits, k - 1) } by bits
+}
