@@ -10,6 +10,11 @@ pub fn price(sample: [u64]) -> Prices { price_by(sample, n => n) }
 pub fn price_signed(sample: [Int]) -> Prices { price_by(sample, zigzag) }
 
 fn price_by<T>(sample: [T], to_unsigned: pure fn(T) -> u64) -> Prices {
+  claim result.continuation == sample.sum(n => continuation.size_of(to_unsigned(n)))
+  claim result.prefix == sample.sum(n => prefix.size_of(to_unsigned(n)))
+  claim result.grouped
+    == sample.size.ceil_div(group_size) + sample.sum(n => grouped.size_of(to_unsigned(n)))
+
   control_bytes = sample.size.ceil_div(group_size)
   var prices = Prices { continuation: 0, prefix: 0, grouped: control_bytes }
   for item in sample {
@@ -33,6 +38,8 @@ pub fn Prices.bytes(self, scheme: Scheme) -> Int {
 // The scheme that takes the fewest bytes. A tie goes to the one that's first in `Scheme.all`, since
 // more programs can read it.
 pub fn Prices.recommended(self) -> Scheme {
+  claim every other: Scheme { @bytes(result) <= @bytes(other) }
+
   if @continuation <= min(@prefix, @grouped) { return :continuation }
   if @prefix <= @grouped { :prefix } else { :grouped }
 }

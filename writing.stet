@@ -9,11 +9,24 @@ pub fn encode_signed(scheme: Scheme, numbers: [Int]) -> List<u8> {
 }
 
 fn encode_by<T>(scheme: Scheme, numbers: [T], to_unsigned: pure fn(T) -> u64) -> List<u8> {
+  claim result.size == match scheme {
+    :continuation => numbers.sum(n => continuation.size_of(to_unsigned(n)))
+    :prefix => numbers.sum(n => prefix.size_of(to_unsigned(n)))
+    :grouped =>
+      numbers.size.ceil_div(group_size) + numbers.sum(n => grouped.size_of(to_unsigned(n)))
+  }
+
   var out = List<u8>()
   match scheme {
     :continuation => for n in numbers { continuation.write(edit out, to_unsigned(n)) }
     :prefix => for n in numbers { prefix.write(edit out, to_unsigned(n)) }
-    :grouped => for start in 0..numbers.size by group_size {
+    :grouped => for index in 0..numbers.size.ceil_div(group_size) {
+      invariant out.size
+        == index + numbers[..min(index * group_size, numbers.size)].sum(
+          n => grouped.size_of(to_unsigned(n))
+        )
+
+      start = index * group_size
       count = min(group_size, numbers.size - start)
       var group = [u64(0); group_size]
       for slot in 0..group_size {
