@@ -3,6 +3,8 @@ part of varints
 // Reads a whole input, which has to end where a number does.
 pub fn decode(scheme: Scheme, bytes: [u8], strictness: Strictness = :strict) -> List<u64>
     fails Error {
+  tested claim if succeeds and strictness == :strict { encode(scheme, result) == bytes }
+
   decode_by(scheme, bytes, strictness, n => n)
 }
 
@@ -75,6 +77,8 @@ fn Decoder.read_all<T: Plain>(
 // Returns the next number, or none if the bytes end before it does.
 inline fn Decoder.next(edit self, bytes: [u8]) -> u64? fails Error {
   require @at <= bytes.size
+
+  claim if succeeds and result is not none { @at > old @at } else { identical(self, old self) }
 
   start = @next_start(bytes)
   control = if start > @at { bytes[@at] } else { @control }

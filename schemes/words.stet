@@ -37,3 +37,18 @@ pub inline fn append(edit out: List<u8>, word: u64, size: WordSize) {
 pub inline fn first_bytes(word: u64, size: WordSize) -> u64 {
   word & (u64.max_value() >> (64 - 8 * size))
 }
+
+// A word's first bytes don't depend on how much of the input comes after them.
+pub proof fn cut_keeps_first_bytes(bytes: [u8], at: Size, cut: Size, size: WordSize) {
+  require at + size <= cut <= bytes.size
+
+  claim first_bytes(load(bytes[..cut], at), size) == first_bytes(load(bytes, at), size)
+
+  bytes_decide_word(load(bytes[..cut], at), load(bytes, at), size)
+}
+
+proof fn bytes_decide_word(a: u64, b: u64, size: WordSize) {
+  require every k in 0..8 { k >= size or byte_of(a, k) == byte_of(b, k) }
+
+  claim first_bytes(a, size) == first_bytes(b, size) by bits
+}

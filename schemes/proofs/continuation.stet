@@ -90,3 +90,26 @@ proof fn long_read_is_spelling(word: u64, ninth: u8, n: u64) {
   claim starts_spelling(word, n) by bits
   claim size_of(n) == (if ninth < 0x80 { 9 } else { 10 }) and spelled_byte(n, 8) == ninth by bits
 }
+
+// Where the input is cut can delay an answer, but can't change it.
+pub proof fn cut_only_delays(bytes: [u8], at: Size, cut: Size, is_strict: Bool) {
+  require at <= cut <= bytes.size
+
+  spec early = read(bytes[..cut], at, is_strict)
+  claim early == :short or early == read(bytes, at, is_strict)
+
+  if early != :short {
+    word = words.load(bytes[..cut], at)
+    size = min((~word & top_bits).trailing_zeros() / 8 + 1, 8)
+    words.cut_keeps_first_bytes(bytes, at, cut, size)
+    only_own_bytes_are_read(word, words.load(bytes, at), size)
+  }
+}
+
+proof fn only_own_bytes_are_read(a: u64, b: u64, size: words.WordSize) {
+  require size == min((~a & top_bits).trailing_zeros() / 8 + 1, 8)
+  require words.first_bytes(a, size) == words.first_bytes(b, size)
+
+  claim (~a & top_bits).trailing_zeros() == (~b & top_bits).trailing_zeros() by bits
+  claim (~a & top_bits) != 0 or a == b by bits
+}

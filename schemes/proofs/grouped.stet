@@ -37,3 +37,21 @@ proof fn bytes_are_read(word: u64, n: u64) {
 proof fn read_has_bytes(word: u64, size: WordSize) {
   claim starts_with_bytes(word, words.first_bytes(word, size), size) by bits
 }
+
+// Where the input is cut can delay an answer, but can't change it.
+pub proof fn cut_only_delays(
+  bytes: [u8],
+  at: Size,
+  cut: Size,
+  control: u8,
+  slot: Slot,
+  is_strict: Bool,
+) {
+  require at <= cut <= bytes.size
+
+  spec early = read(bytes[..cut], at, control, slot, is_strict)
+  claim early == :short or early == read(bytes, at, control, slot, is_strict)
+
+  size = 1 << Int(codes_from(control, slot) & 3)
+  if at + size <= cut { words.cut_keeps_first_bytes(bytes, at, cut, size) }
+}

@@ -57,3 +57,25 @@ proof fn shift_makes_room(first: u64, digits: u64) {
   claim byte_of(first | (digits <<% 8), 0) == first by bits
   claim every k in 1..8 { byte_of(first | (digits <<% 8), k) == byte_of(digits, k - 1) } by bits
 }
+
+// Where the input is cut can delay an answer, but can't change it.
+pub proof fn cut_only_delays(bytes: [u8], at: Size, cut: Size, is_strict: Bool) {
+  require at <= cut <= bytes.size
+
+  spec early = read(bytes[..cut], at, is_strict)
+  claim early == :short or early == read(bytes, at, is_strict)
+
+  if early != :short and bytes[at] > max_small {
+    length = Int(bytes[at]) - max_small
+    words.cut_keeps_first_bytes(bytes, at + 1, cut, length)
+    only_digits_are_read(words.load(bytes[..cut], at + 1), words.load(bytes, at + 1), length)
+  }
+}
+
+proof fn only_digits_are_read(a: u64, b: u64, length: words.WordSize) {
+  require words.first_bytes(a, length) == words.first_bytes(b, length)
+
+  claim a.swap_bytes() >> (64 - 8 * length) == b.swap_bytes() >> (64 - 8 * length) by {
+    cases length
+  }
+}
