@@ -62,10 +62,6 @@ pub inline fn write(edit out: List<u8>, group: [u64; group_size], count: Int) {
   out.push(control)
   for slot in 0..group_size {
     invariant out.size == start + offset_of(group, min(slot, count))
-    invariant out.size > start and out[..start] == old out and out[start] == control
-    invariant every done in 0..min(slot, count) {
-      is_spelled_at(out, start + offset_of(group, done), group[done])
-    }
 
     if slot < count { words.append(edit out, group[slot], size_of(group[slot])) }
   }

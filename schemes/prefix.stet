@@ -34,7 +34,6 @@ pub inline fn write(edit out: List<u8>, n: u64) {
   proof digits_are_spelled(n, length)
   if length < 8 {
     proof shift_makes_room(first, digits)
-    prove size_of(n) == if n <= max_small { 1 } else { 1 + length }
     words.append(edit out, first | (digits <<% 8), size_of(n))
   } else {
     out.push(u8(first))

@@ -7,15 +7,11 @@ pub proof fn reads_back(bytes: [u8], at: Size, n: u64, is_strict: Bool) {
   claim read(bytes, at, is_strict) == :number(n, size_of(n))
 
   word = words.load(bytes, at)
-  prove starts_spelling(word, n)
   if size_of(n) <= 8 {
     short_spelling_is_read(word, n)
   } else {
     long_spelling_is_read(word, n)
-    prove bytes[at + 8] == spelled_byte(n, 8)
-    prove size_of(n) == 9 or bytes[at + 9] == spelled_byte(n, 9)
     last_bytes_are_read(n, gather(word), bytes[at + 8])
-    prove read_long(bytes, at, gather(word), is_strict) == :number(n, size_of(n))
   }
 }
 

@@ -7,7 +7,6 @@ pub proof fn reads_back(bytes: [u8], at: Size, control: u8, slot: Slot, n: u64, 
   claim read(bytes, at, control, slot, is_strict) == :number(n, size_of(n))
 
   word = words.load(bytes, at)
-  prove starts_with_bytes(word, n, size_of(n))
   bytes_are_read(word, n)
 }
 

@@ -10,7 +10,6 @@ pub proof fn reads_back(bytes: [u8], at: Size, n: u64, is_strict: Bool) {
     word = words.load(bytes, at + 1)
     length = words.size_of(n)
     prove size_of(n) == 1 + length
-    prove has_digits(word, n, length)
     digits_are_read(word, n, length)
   }
 }
@@ -26,7 +25,6 @@ pub proof fn has_one_spelling(bytes: [u8], at: Size) {
   if read(bytes, at, true) is :number(n, size) and size > 1 {
     word = words.load(bytes, at + 1)
     read_has_digits(word, size - 1)
-    prove has_digits(word, n, size - 1)
   }
 }
 
@@ -44,11 +42,11 @@ proof fn digits_are_spelled(n: u64, length: words.WordSize) {
 proof fn digits_are_read(word: u64, n: u64, length: words.WordSize) {
   require length == words.size_of(n), has_digits(word, n, length)
 
-  claim word.swap_bytes() >> (64 - 8 * length) == n by { cases length }
+  claim word.swap_bytes() >> (64 - 8 * length) == n
 }
 
 proof fn read_has_digits(word: u64, length: words.WordSize) {
-  claim has_digits(word, word.swap_bytes() >> (64 - 8 * length), length) by { cases length }
+  claim has_digits(word, word.swap_bytes() >> (64 - 8 * length), length)
 }
 
 proof fn shift_makes_room(first: u64, digits: u64) {
@@ -75,7 +73,5 @@ pub proof fn cut_only_delays(bytes: [u8], at: Size, cut: Size, is_strict: Bool) 
 proof fn only_digits_are_read(a: u64, b: u64, length: words.WordSize) {
   require words.first_bytes(a, length) == words.first_bytes(b, length)
 
-  claim a.swap_bytes() >> (64 - 8 * length) == b.swap_bytes() >> (64 - 8 * length) by {
-    cases length
-  }
+  claim a.swap_bytes() >> (64 - 8 * length) == b.swap_bytes() >> (64 - 8 * length)
 }
