@@ -20,3 +20,9 @@ test "the edges are written as the model writes them" {
 test "any sample is written as the model writes it" (scheme: Scheme, sample: Sample) {
   expect encode(scheme, sample.numbers()) == model.encode(scheme, sample.numbers())
 }
+
+test "batches of a multiple of four can be joined" (scheme: Scheme, sample: Sample, groups: u8) {
+  numbers = sample.numbers()
+  batches = numbers.chunks(4 * (1 + Int(groups) % 8)).list()
+  expect batches.flat_map(batch => encode(scheme, batch)) == encode(scheme, numbers)
+}
