@@ -18,3 +18,14 @@
 4. Bad bytes never crash my program. I get an error that says where they are.
 5. A scheme's price is the number of bytes that it really writes, and no scheme writes my sample in
    fewer bytes than the recommended one.
+
+## Other rules
+- A tie in price goes to `:continuation`, then `:prefix`. So an empty sample gets `:continuation`.
+- No scheme stores a count, so input that's cut between two numbers reads as a shorter list, unless
+  a control byte has a code other than 0 for a number that's missing.
+- An empty list is no bytes. A control byte with no number after it is `:truncated`.
+- A tenth continuation byte above 1 is `:overflow`, so lenient padding stops at ten bytes.
+- An error's offset is that of the number's own first byte, after any control byte.
+- A reader never moves past a padded or overflowing number: every later read fails in the same way.
+  `read_into` has by then appended the numbers before it.
+- `finish` changes nothing, so a reader can still be given more after it.
