@@ -3,7 +3,6 @@
 // last group may have fewer numbers, and then the codes that it doesn't use are 0.
 part proofs/grouped
 
-import arrays
 import ./words { Scan, WordSize }
 
 pub const group_size = 4
@@ -100,7 +99,7 @@ pub simd fn read_run<T: Plain>(
     }
 
     if is_strict & is_padded { break }
-    out.extend(arrays.map(group, convert))
+    out.extend([convert(group[0]), convert(group[1]), convert(group[2]), convert(group[3])])
     at = end
   }
 
