@@ -7,3 +7,15 @@ test "a reader that keeps up holds little more than one piece" {
     while reader.next() is :value(_) {}
   }
 }
+
+test "a reader that lags behind moves no more bytes than it has read" {
+  scheme = each(Scheme.all)
+  var reader = Reader.new(scheme), moved = 0
+  for piece in encode(scheme, List.filled(2_000, u64(1))).chunks(4) {
+    before = reader.decoder.dropped
+    reader.push(piece)
+    if reader.decoder.dropped > before { moved += reader.buffer.size - piece.size }
+    expect reader.next() == :value(1)
+    expect moved <= reader.offset()
+  }
+}

@@ -1,4 +1,4 @@
-import varints { Error, Scheme, Strictness, decode, encode }
+import varints { Error, Problem, Scheme, Strictness, decode, encode }
 import ./model
 import ./samples { Damage, Sample }
 
@@ -53,8 +53,14 @@ test "a last group can't be empty, or have a code for a number that isn't there"
   }
 }
 
-expect "{Error { problem: :padded, offset: 7, index: 3 }}"
-  == "number 3, at byte 7, takes more bytes than it needs"
+fn message(problem: Problem) -> Text { "{Error { problem, offset: 7, index: 3 }}" }
+
+test message {
+  :truncated => "number 3, at byte 7, is cut short"
+  :padded    => "number 3, at byte 7, takes more bytes than it needs"
+  :overflow  => "number 3, at byte 7, runs past 64 bits"
+  :unread    => "number 3, at byte 7, was left unread"
+}
 
 // Also checks the harm itself: that strict reading accepted a second spelling.
 fn check_against_model(scheme: Scheme, bytes: [u8], strictness: Strictness) {

@@ -1,4 +1,4 @@
-import varints { Error, Reader, Scheme, Strictness, encode, encode_signed }
+import varints { Error, Reader, Scheme, Strictness, encode, encode_signed, unzigzag, zigzag }
 import ./model { Outcome }
 import ./samples { Damage, Sample }
 
@@ -57,6 +57,37 @@ test "finishing refuses to lose a number that wasn't taken" {
   reader.finish()
 }
 
+test "a control byte isn't used until its first number is taken, or blamed for that number" {
+  var reader = Reader.new(:grouped), numbers = List<u64>()
+  reader.push([0, 1, 2, 3, 4, 0])
+  expect reader.offset() == 0
+  expect reader.finish() fails Error { problem: :unread, offset: 1, index: 0 }
+  reader.read_into(edit numbers)
+  expect reader.offset() == 5
+  reader.push([5])
+  expect reader.offset() == 5
+  expect reader.finish() fails Error { problem: :unread, offset: 6, index: 4 }
+  expect reader.next() == :value(5)
+  expect reader.offset() == 7
+}
+
+test "signed reads keep what the list held, and stop for good at a bad number" {
+  cases: List<(Scheme, List<u8>, Error)> = [
+    (:continuation, [1, 0x85, 0], Error { problem: :padded, offset: 1, index: 1 }),
+    (:continuation, [u8(1)] + [u8(0xff); 10], Error { problem: :overflow, offset: 1, index: 1 }),
+    (:prefix, [1, 248, 5], Error { problem: :padded, offset: 1, index: 1 }),
+    (:grouped, [0b01_00, 1, 5, 0], Error { problem: :padded, offset: 2, index: 1 }),
+  ]
+
+  (scheme, bytes, error) = each(cases)
+  var reader = Reader.new(scheme), numbers: List<Int> = [9]
+  reader.push(bytes)
+  expect reader.read_signed_into(edit numbers) fails (error)
+  expect reader.next_signed() fails (error)
+  expect reader.read_signed_into(edit numbers) fails (error)
+  expect numbers == [9, -1]
+}
+
 test "signed numbers can be taken singly or together" {
   scheme = each(Scheme.all)
   var reader = Reader.new(scheme), rest = List<Int>()
@@ -67,7 +98,7 @@ test "signed numbers can be taken singly or together" {
   expect reader.next_signed() == :need_more
 }
 
-type Call = push(u8) | push_byte | next | read_into
+type Call = push(u8) | push_byte | next | next_signed | read_into | read_signed_into
 
 // Makes the calls, and then pushes and reads whatever they left.
 fn read_by(calls: [Call], take reader: Reader, bytes: [u8]) -> Outcome {
@@ -78,7 +109,9 @@ fn read_by(calls: [Call], take reader: Reader, bytes: [u8]) -> Outcome {
         :push(size) => rest = push_some(edit reader, rest, size)
         :push_byte => rest = push_some(edit reader, rest, 1)
         :next => if reader.next() is :value(n) { numbers.push(n) }
+        :next_signed => if reader.next_signed() is :value(n) { numbers.push(zigzag(n)) }
         :read_into => reader.read_into(edit numbers)
+        :read_signed_into => read_signed_into(edit reader, edit numbers)
       }
     }
 
@@ -90,6 +123,17 @@ fn read_by(calls: [Call], take reader: Reader, bytes: [u8]) -> Outcome {
   }
 
   Outcome { numbers, error: none }
+}
+
+// Makes the signed call on a list of unsigned numbers, which keeps what was read even if it fails.
+fn read_signed_into(edit reader: Reader, edit numbers: List<u64>) {
+  var signed = numbers.map(unzigzag)
+  reader.read_signed_into(edit signed) catch error {
+    numbers = signed.map(zigzag)
+    fail error
+  }
+
+  numbers = signed.map(zigzag)
 }
 
 fn push_some(edit reader: Reader, bytes: [u8], size: Int) -> [u8] {
