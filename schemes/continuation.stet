@@ -8,6 +8,21 @@ import ./words { NumberSize, Scan }
 const block_size = 64
 const top_bits: u64 = 0x8080_8080_8080_8080
 
+// The format, in plain terms: what's at the start of these bytes.
+pub spec fn scan(bytes: [u8], is_strict: Bool) -> Scan {
+  claim if result is :number(_, size) { size <= bytes.size }
+
+  last = bytes.find_where(byte => byte < 128) else bytes.size
+  if last >= 9 and bytes.size > 9 and bytes[9] > 1 { return :overflow }
+  if last == bytes.size { return :short }
+  if is_strict and last > 0 and bytes[last] == 0 { return :padded }
+  :number(u64.wrap(value_of(bytes[..=last])), last + 1)
+}
+
+spec fn value_of(bytes: [u8]) -> Int {
+  if bytes.size == 0 { 0 } else { bytes[0] % 128 + 128 * value_of(bytes[1..]) }
+}
+
 // Whether the bytes at `at` are the spelling of n.
 pub spec fn is_spelled_at(bytes: [u8], at: Int, n: u64) -> Bool {
   if at < 0 or at + size_of(n) > bytes.size { return false }

@@ -16,6 +16,16 @@ const largest: [u64; 4] = [0xff, 0xffff, 0xffff_ffff, 0xffff_ffff_ffff_ffff]
 pub type Slot = Int where 0 <= it < group_size
 type Code = Int where 0 <= it <= 3
 
+// The format, in plain terms: what's at the start of these bytes, for a number with this code.
+pub spec fn scan(bytes: [u8], code: Code, is_strict: Bool) -> Scan {
+  claim if result is :number(_, size) { size <= bytes.size }
+
+  size = 1 << code
+  if bytes.size < size { return :short }
+  n = u64.wrap(little_endian(bytes[..size]))
+  if is_strict and size > 1 and n < 1 << (4 * size) { :padded } else { :number(n, size) }
+}
+
 // Whether the bytes at `at` are the spelling of n, apart from its code.
 pub spec fn is_spelled_at(bytes: [u8], at: Int, n: u64) -> Bool {
   if at < 0 or at + size_of(n) > bytes.size { return false }

@@ -12,6 +12,18 @@ const block_size = 32
 // The smallest number that needs each length after its first byte.
 const smallest: [u64; 9] = [0, 248, 1 << 8, 1 << 16, 1 << 24, 1 << 32, 1 << 40, 1 << 48, 1 << 56]
 
+// The format, in plain terms: what's at the start of these bytes.
+pub spec fn scan(bytes: [u8], is_strict: Bool) -> Scan {
+  claim if result is :number(_, size) { size <= bytes.size }
+
+  if bytes.size == 0 { return :short }
+  if bytes[0] < 248 { return :number(u64(bytes[0]), 1) }
+  size = 1 + Int(bytes[0]) - 247
+  if bytes.size < size { return :short }
+  if is_strict and bytes[1] < (if size == 2 { 248 } else { 1 }) { return :padded }
+  :number(u64.wrap(big_endian(bytes[1..size])), size)
+}
+
 // Whether the bytes at `at` are the spelling of n.
 pub spec fn is_spelled_at(bytes: [u8], at: Int, n: u64) -> Bool {
   length = size_of(n) - 1

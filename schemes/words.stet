@@ -52,3 +52,29 @@ proof fn bytes_decide_word(a: u64, b: u64, size: WordSize) {
 
   claim first_bytes(a, size) == first_bytes(b, size) by bits
 }
+
+// A word's first bytes, as a number whose lowest byte comes first.
+pub proof fn first_bytes_are_little_endian(bytes: [u8], at: Size, size: WordSize) {
+  require at + size <= bytes.size
+
+  claim first_bytes(load(bytes, at), size) == little_endian(bytes[at..at + size]) by {
+    cases size
+    unfold little_endian 9
+  }
+
+  word = load(bytes, at)
+  bytes_add_up(word, size)
+}
+
+proof fn bytes_add_up(word: u64, size: WordSize) {
+  claim first_bytes(word, size) == low_bytes(word, size) by bits
+}
+
+spec fn low_bytes(word: u64, size: WordSize) -> Int {
+  var total = 0
+  for k in 0..8 {
+    if k < size { total += Int(byte_of(word, k)) << (8 * k) }
+  }
+
+  total
+}

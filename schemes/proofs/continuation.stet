@@ -1,5 +1,66 @@
 part of continuation
 
+// The code, which works on whole words, finds just what the plain format says, on any bytes.
+pub proof fn read_is_scan(bytes: [u8], at: Size, is_strict: Bool) {
+  require at <= bytes.size
+
+  claim read(bytes, at, is_strict) == scan(bytes[at..], is_strict)
+
+  rest = bytes[at..]
+  word = words.load(bytes, at)
+  last = rest.find_where(byte => byte < 128) else rest.size
+  prove every k in 0..8 { byte_of(word, k) == (rest.get(k) else 0) }
+  if last < 8 {
+    prove every k in 0..8 { k > last or (byte_of(word, k) < 0x80) == (k == last) }
+    short_word_is_read(word, last + 1)
+    if last < rest.size { digits_add_up(rest[..=last], word, last + 1) }
+  } else {
+    long_word_is_read(word, rest.get(8) else 0, rest.get(9) else 0)
+    if last < min(rest.size, 10) { digits_add_up(rest[..=last], word, 8) }
+  }
+}
+
+// The value of the seven-bit digits in a word's first bytes.
+spec fn word_value(word: u64, size: words.WordSize) -> Int {
+  var total = 0
+  for k in 0..8 {
+    if k < size { total += Int(byte_of(word, k) % 128) << (7 * k) }
+  }
+
+  total
+}
+
+proof fn digits_add_up(digits: [u8], word: u64, size: words.WordSize) {
+  require digits.size <= 10, size == min(digits.size, 8)
+  require every k in 0..size { digits[k] == byte_of(word, k) }
+
+  claim value_of(digits)
+      == word_value(word, size)
+        + (Int((digits.get(8) else 0) % 128) << 56)
+        + (Int((digits.get(9) else 0) % 128) << 63) by {
+    cases digits.size
+    unfold value_of 11
+  }
+}
+
+proof fn short_word_is_read(word: u64, size: words.WordSize) {
+  require every k in 0..8 { k >= size or (byte_of(word, k) < 0x80) == (k == size - 1) }
+
+  spec n = gather(words.first_bytes(word, size))
+  claim (~word & top_bits) != 0 and (~word & top_bits).trailing_zeros() / 8 + 1 == size by bits
+  claim n == word_value(word, size) by bits
+  claim (size != size_of(n)) == (size > 1 and byte_of(word, size - 1) == 0) by bits
+}
+
+proof fn long_word_is_read(word: u64, ninth: u8, tenth: u8) {
+  require every k in 0..8 { byte_of(word, k) >= 0x80 }
+
+  spec n = gather(word) | (u64(ninth & 0x7f) << 56)
+  claim (~word & top_bits) == 0 by bits
+  claim n == word_value(word, 8) + (Int(ninth % 128) << 56) by bits
+  claim tenth > 1 or n | (u64(tenth) << 63) == n + (Int(tenth) << 63) by bits
+}
+
 // Reading a number's spelling gives that number, whatever comes before and after it.
 pub proof fn reads_back(bytes: [u8], at: Size, n: u64, is_strict: Bool) {
   require is_spelled_at(bytes, at, n)

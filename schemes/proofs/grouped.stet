@@ -1,5 +1,17 @@
 part of grouped
 
+// The code, which works on whole words, finds just what the plain format says, on any bytes.
+pub proof fn read_is_scan(bytes: [u8], at: Size, control: u8, slot: Slot, is_strict: Bool) {
+  require at <= bytes.size
+
+  spec code = Int(codes_from(control, slot) & 3)
+  claim read(bytes, at, control, slot, is_strict) == scan(bytes[at..], code, is_strict) by {
+    cases code
+  }
+
+  if at + (1 << code) <= bytes.size { words.first_bytes_are_little_endian(bytes, at, 1 << code) }
+}
+
 // Reading a number's spelling under its code gives that number, whatever comes before and after it.
 pub proof fn reads_back(bytes: [u8], at: Size, control: u8, slot: Slot, n: u64, is_strict: Bool) {
   require is_spelled_at(bytes, at, n), codes_from(control, slot) & 3 == code_of(n)

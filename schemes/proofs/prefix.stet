@@ -1,5 +1,36 @@
 part of prefix
 
+// The code, which works on whole words, finds just what the plain format says, on any bytes.
+pub proof fn read_is_scan(bytes: [u8], at: Size, is_strict: Bool) {
+  require at <= bytes.size
+
+  claim read(bytes, at, is_strict) == scan(bytes[at..], is_strict)
+
+  if at < bytes.size and bytes[at] > max_small {
+    length = Int(bytes[at]) - max_small
+    if at + 1 + length <= bytes.size {
+      word = words.load(bytes, at + 1)
+      digits_are_big_endian(bytes[at + 1..at + 1 + length], word)
+      first_digit_shows_padding(word, length)
+    }
+  }
+}
+
+proof fn digits_are_big_endian(digits: [u8], word: u64) {
+  require 1 <= digits.size <= 8, every k in 0..digits.size { digits[k] == byte_of(word, k) }
+
+  claim word.swap_bytes() >> (64 - 8 * digits.size) == big_endian(digits) by {
+    cases digits.size
+    unfold big_endian 9
+  }
+}
+
+proof fn first_digit_shows_padding(word: u64, length: words.WordSize) {
+  spec n = word.swap_bytes() >> (64 - 8 * length)
+  claim (size_of(n) != 1 + length)
+    == (byte_of(word, 0) < (if length == 1 { 248 } else { 1 })) by bits
+}
+
 // Reading a number's spelling gives that number, whatever comes before and after it.
 pub proof fn reads_back(bytes: [u8], at: Size, n: u64, is_strict: Bool) {
   require is_spelled_at(bytes, at, n)
