@@ -9,6 +9,7 @@ must only panic explicitly
 
 part writing, decoding, reader, advice
 
+import ./format
 import ./schemes/continuation
 import ./schemes/grouped { group_size }
 import ./schemes/prefix

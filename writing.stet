@@ -18,15 +18,28 @@ fn encode_by<T>(scheme: Scheme, numbers: [T], to_unsigned: pure fn(T) -> u64) ->
       numbers.size.ceil_div(group_size) + numbers.sum(n => grouped.size_of(to_unsigned(n)))
   }
 
+  spec all = numbers.map(to_unsigned)
+  claim result == format.spelling(scheme, all)
+
   var out = List<u8>()
   match scheme {
-    :continuation => for n in numbers { continuation.write(edit out, to_unsigned(n)) }
-    :prefix => for n in numbers { prefix.write(edit out, to_unsigned(n)) }
+    :continuation => for index, n in numbers {
+      invariant out + format.spelling(scheme, all[index..]) == format.spelling(scheme, all)
+
+      continuation.write(edit out, to_unsigned(n))
+    }
+    :prefix => for index, n in numbers {
+      invariant out + format.spelling(scheme, all[index..]) == format.spelling(scheme, all)
+
+      prefix.write(edit out, to_unsigned(n))
+    }
     :grouped => for index in 0..numbers.size.ceil_div(group_size) {
       invariant out.size
         == index + numbers[..min(index * group_size, numbers.size)].sum(
           n => grouped.size_of(to_unsigned(n))
         )
+      invariant out + format.spelling(scheme, all[min(index * group_size, all.size)..])
+        == format.spelling(scheme, all)
 
       start = index * group_size
       count = min(group_size, numbers.size - start)
@@ -35,6 +48,7 @@ fn encode_by<T>(scheme: Scheme, numbers: [T], to_unsigned: pure fn(T) -> u64) ->
         if slot < count { group[slot] = to_unsigned(numbers[start + slot]) }
       }
 
+      proof format.group_is_spelled(all[start..], group[..count])
       grouped.write(edit out, group, count)
     }
   }

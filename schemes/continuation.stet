@@ -12,15 +12,30 @@ const top_bits: u64 = 0x8080_8080_8080_8080
 pub spec fn scan(bytes: [u8], is_strict: Bool) -> Scan {
   claim if result is :number(_, size) { size <= bytes.size }
 
-  last = bytes.find_where(byte => byte < 128) else bytes.size
-  if last >= 9 and bytes.size > 9 and bytes[9] > 1 { return :overflow }
+  last = last_byte(bytes)
+  if last > 9 { return :overflow }
   if last == bytes.size { return :short }
+  if last == 9 and bytes[last] > 1 { return :overflow }
   if is_strict and last > 0 and bytes[last] == 0 { return :padded }
-  :number(u64.wrap(value_of(bytes[..=last])), last + 1)
+  :number(u64.wrap(value_of(bytes[..last + 1])), last + 1)
+}
+
+// Where the first byte is that doesn't say that more follow, or else the size.
+spec fn last_byte(bytes: [u8]) -> Int {
+  claim 0 <= result <= bytes.size and (result == bytes.size or bytes[result] < 128)
+  claim every k in 0..result { bytes[k] >= 128 }
+
+  if bytes.size == 0 or bytes[0] < 128 { 0 } else { 1 + last_byte(bytes[1..]) }
 }
 
 spec fn value_of(bytes: [u8]) -> Int {
   if bytes.size == 0 { 0 } else { bytes[0] % 128 + 128 * value_of(bytes[1..]) }
+}
+
+pub spec fn spelling(n: u64) -> List<u8> {
+  claim result.size == size_of(n)
+
+  range_list(0, size_of(n)).map(k => if 0 <= k < 10 { spelled_byte(n, k) } else { 0 })
 }
 
 // Whether the bytes at `at` are the spelling of n.
@@ -41,6 +56,7 @@ pub inline fn size_of(n: u64) -> NumberSize { ((n | 1).bit_width() + 6) / 7 }
 pub inline fn write(edit out: List<u8>, n: u64) {
   claim out.size == old out.size + size_of(n) and out[..old out.size] == old out
   claim is_spelled_at(out, old out.size, n)
+  claim out == old out + spelling(n)
 
   size = size_of(n)
   proof written_words_are_spelling(n, size)

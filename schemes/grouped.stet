@@ -14,7 +14,7 @@ const largest: [u64; 4] = [0xff, 0xffff, 0xffff_ffff, 0xffff_ffff_ffff_ffff]
 
 // A number's place in its group.
 pub type Slot = Int where 0 <= it < group_size
-type Code = Int where 0 <= it <= 3
+pub type Code = Int where 0 <= it <= 3
 
 // The format, in plain terms: what's at the start of these bytes, for a number with this code.
 pub spec fn scan(bytes: [u8], code: Code, is_strict: Bool) -> Scan {
@@ -25,6 +25,38 @@ pub spec fn scan(bytes: [u8], code: Code, is_strict: Bool) -> Scan {
   n = u64.wrap(little_endian(bytes[..size]))
   if is_strict and size > 1 and n < 1 << (4 * size) { :padded } else { :number(n, size) }
 }
+
+// A number's own bytes, apart from its code.
+pub spec fn spelling(n: u64) -> List<u8> {
+  claim result.size == size_of(n)
+
+  words.bytes_of(n)[..size_of(n)]
+}
+
+// The four codes in a control byte.
+pub spec fn codes_in(control: u8) -> List<Code> {
+  [Int(control) % 4, Int(control) / 4 % 4, Int(control) / 16 % 4, Int(control) / 64]
+}
+
+// The code for one of these numbers, or 0 if there are too few.
+pub spec fn code_at(numbers: [u64], index: Int) -> Code {
+  if 0 <= index < numbers.size { code_of(numbers[index]) } else { 0 }
+}
+
+// The control byte for the first four of these numbers.
+pub spec fn control_for(numbers: [u64]) -> u8 {
+  claim every slot in 0..group_size { codes_in(result)[slot] == code_at(numbers, slot) }
+
+  u8(
+    code_at(numbers, 0)
+      + 4 * code_at(numbers, 1)
+      + 16 * code_at(numbers, 2)
+      + 64 * code_at(numbers, 3)
+  )
+}
+
+// The own bytes of some numbers, one after another.
+pub spec fn spellings(numbers: [u64]) -> List<u8> { numbers.flat_map(spelling) }
 
 // Whether the bytes at `at` are the spelling of n, apart from its code.
 pub spec fn is_spelled_at(bytes: [u8], at: Int, n: u64) -> Bool {
@@ -63,6 +95,8 @@ pub inline fn write(edit out: List<u8>, group: [u64; group_size], count: Int) {
     is_spelled_at(out, start + offset_of(group, slot), group[slot])
   }
 
+  claim out == old out + [control_for(group[..count])] + spellings(group[..count])
+
   var control: u8 = 0
   for slot in 0..group_size {
     if slot < count { control |= u8(code_of(group[slot])) << (2 * slot) }
@@ -71,6 +105,7 @@ pub inline fn write(edit out: List<u8>, group: [u64; group_size], count: Int) {
   out.push(control)
   for slot in 0..group_size {
     invariant out.size == start + offset_of(group, min(slot, count))
+    invariant out == old out + [control] + spellings(group[..min(slot, count)])
 
     if slot < count { words.append(edit out, group[slot], size_of(group[slot])) }
   }

@@ -24,6 +24,14 @@ pub spec fn scan(bytes: [u8], is_strict: Bool) -> Scan {
   :number(u64.wrap(big_endian(bytes[1..size])), size)
 }
 
+pub spec fn spelling(n: u64) -> List<u8> {
+  claim result.size == size_of(n)
+
+  length = size_of(n) - 1
+  if n <= max_small { return [u8(n)] }
+  [u8(max_small + length)] + words.bytes_of(n)[..length].reversed()
+}
+
 // Whether the bytes at `at` are the spelling of n.
 pub spec fn is_spelled_at(bytes: [u8], at: Int, n: u64) -> Bool {
   length = size_of(n) - 1
@@ -39,6 +47,7 @@ pub inline fn size_of(n: u64) -> NumberSize { 1 + Int(n > max_small) * words.siz
 pub inline fn write(edit out: List<u8>, n: u64) {
   claim out.size == old out.size + size_of(n) and out[..old out.size] == old out
   claim is_spelled_at(out, old out.size, n)
+  claim out == old out + spelling(n)
 
   length = words.size_of(n)
   digits = (n <<% (64 - 8 * length)).swap_bytes()

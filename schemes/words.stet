@@ -11,6 +11,12 @@ pub type Scan =
 pub type NumberSize = Int where 1 <= it <= 10
 pub type WordSize = Int where 1 <= it <= 8
 
+pub spec fn bytes_of(word: u64) -> List<u8> {
+  claim result.size == 8 and every k in 0..8 { result[k] == byte_of(word, k) }
+
+  range_list(0, 8).map(k => if 0 <= k < 8 { byte_of(word, k) } else { 0 })
+}
+
 // Counts the bytes up to the last one that isn't zero, and at least one.
 pub inline fn size_of(word: u64) -> WordSize { ((word | 1).bit_width() + 7) / 8 }
 

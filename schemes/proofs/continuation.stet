@@ -8,15 +8,15 @@ pub proof fn read_is_scan(bytes: [u8], at: Size, is_strict: Bool) {
 
   rest = bytes[at..]
   word = words.load(bytes, at)
-  last = rest.find_where(byte => byte < 128) else rest.size
+  last = last_byte(rest)
   prove every k in 0..8 { byte_of(word, k) == (rest.get(k) else 0) }
   if last < 8 {
     prove every k in 0..8 { k > last or (byte_of(word, k) < 0x80) == (k == last) }
     short_word_is_read(word, last + 1)
-    if last < rest.size { digits_add_up(rest[..=last], word, last + 1) }
+    if last < rest.size { digits_add_up(rest[..last + 1], word, last + 1) }
   } else {
     long_word_is_read(word, rest.get(8) else 0, rest.get(9) else 0)
-    if last < min(rest.size, 10) { digits_add_up(rest[..=last], word, 8) }
+    if last < min(rest.size, 10) { digits_add_up(rest[..last + 1], word, 8) }
   }
 }
 
@@ -169,4 +169,26 @@ proof fn only_own_bytes_are_read(a: u64, b: u64, size: words.WordSize) {
 
   claim (~a & top_bits).trailing_zeros() == (~b & top_bits).trailing_zeros() by bits
   claim (~a & top_bits) != 0 or a == b by bits
+}
+
+// More bytes can end a wait, but can't change an answer.
+pub proof fn scan_ignores_more(bytes: [u8], more: [u8], is_strict: Bool) {
+  spec early = scan(bytes, is_strict)
+  claim early == :short or scan(bytes + more, is_strict) == early
+}
+
+// `reads_back` and `has_one_spelling`, said of the plain format.
+pub proof fn spelling_is_scanned(n: u64, more: [u8], is_strict: Bool) {
+  claim scan(spelling(n) + more, is_strict) == :number(n, size_of(n))
+
+  reads_back(spelling(n), 0, n, is_strict)
+  read_is_scan(spelling(n), 0, is_strict)
+  scan_ignores_more(spelling(n), more, is_strict)
+}
+
+pub proof fn only_spelling_is_scanned(bytes: [u8]) {
+  claim if scan(bytes, true) is :number(n, size) { bytes[..size] == spelling(n) }
+
+  has_one_spelling(bytes, 0)
+  read_is_scan(bytes, 0, true)
 }

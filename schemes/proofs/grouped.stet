@@ -66,3 +66,27 @@ pub proof fn cut_only_delays(
   size = 1 << Int(codes_from(control, slot) & 3)
   if at + size <= cut { words.cut_keeps_first_bytes(bytes, at, cut, size) }
 }
+
+// More bytes can end a wait, but can't change an answer.
+pub proof fn scan_ignores_more(bytes: [u8], more: [u8], code: Code, is_strict: Bool) {
+  spec early = scan(bytes, code, is_strict)
+  claim early == :short or scan(bytes + more, code, is_strict) == early
+}
+
+// `reads_back` and `has_one_spelling`, said of the plain format.
+pub proof fn spelling_is_scanned(n: u64, more: [u8], is_strict: Bool) {
+  claim scan(spelling(n) + more, code_of(n), is_strict) == :number(n, size_of(n))
+
+  reads_back(spelling(n), 0, u8(code_of(n)), 0, n, is_strict)
+  read_is_scan(spelling(n), 0, u8(code_of(n)), 0, is_strict)
+  scan_ignores_more(spelling(n), more, code_of(n), is_strict)
+}
+
+pub proof fn only_spelling_is_scanned(bytes: [u8], code: Code) {
+  claim if scan(bytes, code, true) is :number(n, size) {
+    bytes[..size] == spelling(n) and code == code_of(n)
+  }
+
+  has_one_spelling(bytes, 0, u8(code), 0)
+  read_is_scan(bytes, 0, u8(code), 0, true)
+}

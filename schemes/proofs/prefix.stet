@@ -106,3 +106,25 @@ proof fn only_digits_are_read(a: u64, b: u64, length: words.WordSize) {
 
   claim a.swap_bytes() >> (64 - 8 * length) == b.swap_bytes() >> (64 - 8 * length)
 }
+
+// More bytes can end a wait, but can't change an answer.
+pub proof fn scan_ignores_more(bytes: [u8], more: [u8], is_strict: Bool) {
+  spec early = scan(bytes, is_strict)
+  claim early == :short or scan(bytes + more, is_strict) == early
+}
+
+// `reads_back` and `has_one_spelling`, said of the plain format.
+pub proof fn spelling_is_scanned(n: u64, more: [u8], is_strict: Bool) {
+  claim scan(spelling(n) + more, is_strict) == :number(n, size_of(n))
+
+  reads_back(spelling(n), 0, n, is_strict)
+  read_is_scan(spelling(n), 0, is_strict)
+  scan_ignores_more(spelling(n), more, is_strict)
+}
+
+pub proof fn only_spelling_is_scanned(bytes: [u8]) {
+  claim if scan(bytes, true) is :number(n, size) { bytes[..size] == spelling(n) }
+
+  has_one_spelling(bytes, 0)
+  read_is_scan(bytes, 0, true)
+}

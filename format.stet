@@ -1,0 +1,93 @@
+// What a whole input means, in plain terms. The code's claims say that it follows this, and none of
+// it is compiled. Each scheme's `scan` and `spelling` say the same of one number.
+part proofs/format
+
+import ./schemes/continuation
+import ./schemes/grouped { Code, group_size }
+import ./schemes/prefix
+import ./schemes/words { Scan }
+import ./varints { Problem, Scheme }
+
+// The bytes for a list.
+pub spec fn spelling(scheme: Scheme, numbers: [u64]) -> List<u8> { spelling_in(scheme, numbers, 0) }
+
+// The same, where the latest control byte has codes for `open_slots` more numbers.
+spec fn spelling_in(scheme: Scheme, numbers: [u64], open_slots: Int) -> List<u8> {
+  decreases numbers.size
+
+  if numbers.size == 0 { return [] }
+  (n, later) = (numbers[0], numbers[1..])
+  match scheme {
+    :continuation => continuation.spelling(n) + spelling_in(scheme, later, 0)
+    :prefix => prefix.spelling(n) + spelling_in(scheme, later, 0)
+    :grouped => if open_slots > 0 {
+      grouped.spelling(n) + spelling_in(scheme, later, open_slots - 1)
+    } else {
+      [grouped.control_for(numbers)] + grouped.spelling(n) + spelling_in(scheme, later, 3)
+    }
+  }
+}
+
+// A place between two numbers.
+pub spec data Cursor {
+  scheme: Scheme,
+  is_strict: Bool,
+  rest: List<u8>,     // The bytes that come after it.
+  codes: List<Code>,  // What's left of the latest control byte.
+}
+
+pub spec fn start(scheme: Scheme, is_strict: Bool, bytes: [u8]) -> Cursor {
+  Cursor { scheme, is_strict, rest: bytes, codes: [] }
+}
+
+// Moves past a control byte, if one comes next.
+pub spec fn Cursor.opened(self) -> Cursor {
+  if @scheme != :grouped or @codes.size > 0 or @rest.size == 0 { return self }
+  Cursor { ..self, rest: @rest[1..], codes: grouped.codes_in(@rest[0]) }
+}
+
+// What comes next.
+pub spec fn Cursor.scan(self) -> Scan {
+  claim if result is :number(_, size) { size <= @opened().rest.size }
+
+  here = @opened()
+  match @scheme {
+    :continuation => continuation.scan(here.rest, @is_strict)
+    :prefix => prefix.scan(here.rest, @is_strict)
+    :grouped =>
+      grouped.scan(here.rest, if here.codes.size > 0 { here.codes[0] } else { 0 }, @is_strict)
+  }
+}
+
+// Moves past the next number, if there is one.
+pub spec fn Cursor.next(self) -> Cursor {
+  :number(_, size) = @scan() else return self
+  here = @opened()
+  Cursor { ..here, rest: here.rest[size..], codes: here.codes[min(1, here.codes.size)..] }
+}
+
+// All the numbers from here, until the bytes run out or one is refused.
+pub spec fn Cursor.numbers(self) -> List<u64> {
+  decreases @rest.size
+
+  if @scan() is :number(n, _) { [n] + @next().numbers() } else { [] }
+}
+
+// Moves past all of those.
+pub spec fn Cursor.last(self) -> Cursor {
+  decreases @rest.size
+
+  claim result.scan() is not :number(_, _)
+
+  if @scan() is :number(_, _) { @next().last() } else { self }
+}
+
+// Why the input can't end here, or none if it can.
+pub spec fn Cursor.problem(self) -> Problem? {
+  match @scan() {
+    :number(_, _) => :unread
+    :padded => :padded
+    :overflow => :overflow
+    :short => if @rest.size == 0 and every code in @codes { code == 0 } { none } else { :truncated }
+  }
+}

@@ -1,0 +1,76 @@
+part of format
+
+// Whether a cursor has the codes of the numbers that come next.
+spec fn Cursor.has_codes_of(self, numbers: [u64]) -> Bool {
+  (@scheme == :grouped or @codes.size == 0)
+    and every slot in 0..@codes.size { @codes[slot] == grouped.code_at(numbers, slot) }
+}
+
+// A list's spelling is read as that list, with nothing left over.
+pub proof fn spelling_is_read(cursor: Cursor, numbers: [u64]) {
+  require cursor.has_codes_of(numbers)
+  require cursor.rest == spelling_in(cursor.scheme, numbers, cursor.codes.size)
+  decreases numbers.size
+
+  claim cursor.numbers() == numbers and cursor.last().problem() is none
+
+  if numbers.size > 0 {
+    open_slots = max(cursor.opened().codes.size - 1, 0)
+    more = spelling_in(cursor.scheme, numbers[1..], open_slots)
+    match cursor.scheme {
+      :continuation => continuation.spelling_is_scanned(numbers[0], more, cursor.is_strict)
+      :prefix => prefix.spelling_is_scanned(numbers[0], more, cursor.is_strict)
+      :grouped => grouped.spelling_is_scanned(numbers[0], more, cursor.is_strict)
+    }
+
+    prove cursor.scan() is :number(n, _) and n == numbers[0]
+    prove cursor.next().rest == more
+    spelling_is_read(cursor.next(), numbers[1..])
+  }
+}
+
+// Bytes that strict reading accepts are the spelling of their numbers.
+pub proof fn only_spelling_is_read(cursor: Cursor) {
+  require cursor.is_strict, cursor.scheme == :grouped or cursor.codes.size == 0
+  require cursor.last().problem() is none, cursor.rest.size <= Size.max_items()
+  decreases cursor.rest.size
+
+  claim cursor.has_codes_of(cursor.numbers())
+  claim cursor.rest == spelling_in(cursor.scheme, cursor.numbers(), cursor.codes.size)
+
+  if cursor.scan() is :number(n, _) {
+    here = cursor.opened()
+    match cursor.scheme {
+      :continuation => continuation.only_spelling_is_scanned(here.rest)
+      :prefix => prefix.only_spelling_is_scanned(here.rest)
+      :grouped => grouped.only_spelling_is_scanned(here.rest, here.codes[0])
+    }
+
+    only_spelling_is_read(cursor.next())
+    prove cursor.numbers()[1..] == cursor.next().numbers()
+    prove here.has_codes_of(cursor.numbers())
+  }
+}
+
+// The grouped scheme can be written a group at a time.
+pub proof fn group_is_spelled(numbers: [u64], group: [u64]) {
+  require numbers.size > 0, group == numbers[..min(group_size, numbers.size)]
+
+  claim spelling(:grouped, numbers)
+    == [grouped.control_for(group)]
+      + grouped.spellings(group)
+      + spelling(:grouped, numbers[group.size..])
+
+  slots_are_spelled(numbers[1..], group_size - 1)
+}
+
+proof fn slots_are_spelled(numbers: [u64], open_slots: Int) {
+  require open_slots >= 0
+  decreases open_slots
+
+  spec count = min(open_slots, numbers.size)
+  claim spelling_in(:grouped, numbers, open_slots)
+    == grouped.spellings(numbers[..count]) + spelling(:grouped, numbers[count..])
+
+  if count > 0 { slots_are_spelled(numbers[1..], open_slots - 1) }
+}
