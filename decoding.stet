@@ -43,6 +43,20 @@ type Decoder {
   count: Count = 0,  // How many numbers have been read.
   control: u8 = 0,   // The latest control byte. It stays 0 in a scheme that has none.
 }
+  claim @scheme == :grouped or @control == 0
+
+// What a decoder stands for, given the bytes after those that it dropped.
+spec fn Decoder.progress(self, bytes: [u8]) -> Progress {
+  slot = @count % group_size
+  cursor = Cursor {
+    scheme: @scheme,
+    is_strict: @is_strict,
+    rest: bytes[min(@at, bytes.size)..],
+    codes: if @scheme == :grouped and slot > 0 { grouped.codes_in(@control)[slot..] } else { [] },
+  }
+
+  Progress { cursor, size: @dropped + bytes.size, count: @count }
+}
 
 // Appends numbers until the bytes run out, or one is refused.
 fn Decoder.read_all<T: Plain>(
@@ -80,6 +94,12 @@ inline fn Decoder.next(edit self, bytes: [u8]) -> u64? fails Error {
 
   claim if succeeds and result is not none { @at > old @at } else { identical(self, old self) }
 
+  spec before = (old self).progress(bytes)
+  claim @progress(bytes) == before.next()
+  claim fails == before.cursor.is_refused()
+  claim if fails error { before.has_error(error) }
+  claim if succeeds { result == before.cursor.numbers().first() }
+
   start = @next_start(bytes)
   control = if start > @at { bytes[@at] } else { @control }
   scan: Scan = match @scheme {
@@ -88,6 +108,8 @@ inline fn Decoder.next(edit self, bytes: [u8]) -> u64? fails Error {
     :grouped => grouped.read(bytes, start, control, @count % group_size, @is_strict)
   }
 
+  proof scan_is_next(self, bytes)
+  prove scan == before.cursor.scan()
   match scan {
     :number(n, size) => {
       @at = start + size
@@ -109,6 +131,12 @@ inline fn Decoder.next_start(self, bytes: [u8]) -> Size {
 
 // Fails unless the input may end here. It's for when `next` has returned none.
 fn Decoder.check_end(self, bytes: [u8]) fails Error {
+  proved require @at <= bytes.size
+
+  spec here = @progress(bytes)
+  claim if here.cursor.scan() == :short { succeeds == (here.cursor.problem() is none) }
+  claim if here.cursor.scan() == :short and fails error { here.has_error(error) }
+
   slot = @count % group_size
   is_number_promised = slot > 0 and grouped.codes_from(@control, slot) != 0
   if @at < bytes.size or is_number_promised { fail @error(:truncated, bytes) }

@@ -6,7 +6,7 @@ import ./schemes/continuation
 import ./schemes/grouped { Code, group_size }
 import ./schemes/prefix
 import ./schemes/words { Scan }
-import ./varints { Problem, Scheme }
+import ./varints { Error, Problem, Scheme }
 
 // The bytes for a list.
 pub spec fn spelling(scheme: Scheme, numbers: [u64]) -> List<u8> { spelling_in(scheme, numbers, 0) }
@@ -36,9 +36,7 @@ pub spec data Cursor {
   codes: List<Code>,  // What's left of the latest control byte.
 }
 
-pub spec fn start(scheme: Scheme, is_strict: Bool, bytes: [u8]) -> Cursor {
-  Cursor { scheme, is_strict, rest: bytes, codes: [] }
-}
+pub spec fn Cursor.pushed(self, piece: [u8]) -> Cursor { Cursor { ..self, rest: @rest + piece } }
 
 // Moves past a control byte, if one comes next.
 pub spec fn Cursor.opened(self) -> Cursor {
@@ -82,6 +80,9 @@ pub spec fn Cursor.last(self) -> Cursor {
   if @scan() is :number(_, _) { @next().last() } else { self }
 }
 
+// Whether the next number is one that no more bytes could put right.
+pub spec fn Cursor.is_refused(self) -> Bool { @scan() is :padded | :overflow }
+
 // Why the input can't end here, or none if it can.
 pub spec fn Cursor.problem(self) -> Problem? {
   match @scan() {
@@ -90,4 +91,41 @@ pub spec fn Cursor.problem(self) -> Problem? {
     :overflow => :overflow
     :short => if @rest.size == 0 and every code in @codes { code == 0 } { none } else { :truncated }
   }
+}
+
+// A cursor, and how far into its input it is.
+pub spec data Progress {
+  cursor: Cursor,
+  size: Int,   // How many bytes the input has had so far, on both sides of the cursor.
+  count: Int,  // How many numbers come before the cursor.
+}
+
+pub spec fn start(scheme: Scheme, is_strict: Bool, bytes: [u8]) -> Progress {
+  Progress {
+    cursor: Cursor { scheme, is_strict, rest: bytes, codes: [] },
+    size: bytes.size,
+    count: 0,
+  }
+}
+
+pub spec fn Progress.offset(self) -> Int { @size - @cursor.rest.size }
+
+pub spec fn Progress.pushed(self, piece: [u8]) -> Progress {
+  Progress { ..self, cursor: @cursor.pushed(piece), size: @size + piece.size }
+}
+
+pub spec fn Progress.next(self) -> Progress {
+  if @cursor.scan() is not :number(_, _) { return self }
+  Progress { ..self, cursor: @cursor.next(), count: @count + 1 }
+}
+
+pub spec fn Progress.last(self) -> Progress {
+  Progress { ..self, cursor: @cursor.last(), count: @count + @cursor.numbers().size }
+}
+
+// Whether this error says why the input can't end here, and where the next number starts.
+pub spec fn Progress.has_error(self, error: Error) -> Bool {
+  @cursor.problem() == error.problem
+    and error.offset == @size - @cursor.opened().rest.size
+    and error.index == @count
 }

@@ -7,9 +7,9 @@ pub module
 
 must only panic explicitly
 
-part writing, decoding, reader, advice
+part writing, decoding, reader, advice, proofs/decoding
 
-import ./format
+import ./format { Cursor, Progress }
 import ./schemes/continuation
 import ./schemes/grouped { group_size }
 import ./schemes/prefix
