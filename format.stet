@@ -36,6 +36,13 @@ pub spec data Cursor {
   codes: List<Code>,  // What's left of the latest control byte.
 }
 
+// The cursor at a place in some bytes where a number starts, or in the grouped scheme, a group.
+pub spec fn cursor_at(scheme: Scheme, is_strict: Bool, bytes: [u8], at: Int) -> Cursor {
+  require 0 <= at <= bytes.size
+
+  Cursor { scheme, is_strict, rest: bytes[at..], codes: [] }
+}
+
 pub spec fn Cursor.pushed(self, piece: [u8]) -> Cursor { Cursor { ..self, rest: @rest + piece } }
 
 // Moves past a control byte, if one comes next.
@@ -78,6 +85,11 @@ pub spec fn Cursor.last(self) -> Cursor {
   claim result.scan() is not :number(_, _)
 
   if @scan() is :number(_, _) { @next().last() } else { self }
+}
+
+// Whether reading on from here gives these numbers, and then does what reading from `later` does.
+pub spec fn Cursor.leads_to(self, later: Cursor, numbers: [u64]) -> Bool {
+  @numbers() == numbers + later.numbers() and @last() == later.last()
 }
 
 // Whether the next number is one that no more bytes could put right.

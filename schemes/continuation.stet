@@ -3,6 +3,7 @@
 part proofs/continuation
 
 import masks
+import ../format { Cursor }
 import ./words { NumberSize, Scan }
 
 const block_size = 64
@@ -82,6 +83,12 @@ pub inline fn read(bytes: [u8], at: Size, is_strict: Bool) -> Scan {
   if is_strict and size != size_of(n) { :padded } else { :number(n, size) }
 }
 
+spec fn cursor(bytes: [u8], at: Int, is_strict: Bool) -> Cursor {
+  require 0 <= at <= bytes.size
+
+  format.cursor_at(:continuation, is_strict, bytes, at)
+}
+
 // Appends the numbers from `from` on, and returns where it stopped. It leaves the last few, and any
 // that's refused, to `read`. Finding all the ends in 64 bytes at once means that no number has to
 // wait for the size of the one before it.
@@ -96,13 +103,22 @@ pub simd fn read_run<T: Plain>(
 
   claim from <= result <= bytes.size
 
+  // What it appends, and what it leaves, are all that reading one number at a time would give.
+  spec start = cursor(bytes, from, is_strict)
+  spec all = old out + start.numbers().map(convert)
+  claim identical(out + cursor(bytes, result, is_strict).numbers().map(convert), all)
+  claim cursor(bytes, result, is_strict).last() == start.last()
+
   var at = from, first_words = [u64(0); block_size], high_bits = [u64(0); block_size]
   while at + block_size + 8 <= bytes.size {
     decreases bytes.size - at
+    invariant identical(out + cursor(bytes, at, is_strict).numbers().map(convert), all)
+    invariant cursor(bytes, at, is_strict).last() == start.last()
 
     block = at
     var last_bytes = masks.bitmask_x64(k => bytes[block + k] < 0x80)
     if last_bytes == u64.max_value() {
+      proof small_numbers_are_read(bytes, block, block_size, is_strict)
       for k in 0..block_size { out.push(convert(bytes[block + k])) }
       at += block_size
       continue
@@ -113,15 +129,32 @@ pub simd fn read_run<T: Plain>(
     if last_bytes == 0 or (is_strict and is_padded) { break }
 
     var count = 0, is_refused = false
+    spec var found = List<u64>()
+    proof no_last_byte_is_zero(zeros, last_bytes)
+    prove every k in 1..block_size {
+      is_padded or bytes[block + k] != 0 or bytes[block + k - 1] < 0x80
+    }
+
     while last_bytes != 0 {
       invariant at > block or last_bytes != 0
+      invariant block + count <= at <= block + block_size
+      invariant every k in 0..block_size {
+        has_bit(last_bytes, k) == (block + k >= at and bytes[block + k] < 0x80)
+      }
+
+      invariant found.size == count
+      invariant every i in 0..count { found[i] == gather(first_words[i]) | high_bits[i] }
+      invariant cursor(bytes, block, is_strict).leads_to(cursor(bytes, at, is_strict), found)
 
       end = block + masks.first_set_bit(last_bytes) + 1
       last_bytes = masks.clear_first_set_bit(last_bytes)
+      prove every k in at..end { (bytes[k] < 0x80) == (k == end - 1) }
       if end - at <= 8 {
+        proof short_number_is_read(bytes, at, end, is_strict)
         first_words[count] = words.first_bytes(bytes.load_le64(at), end - at)
         high_bits[count] = 0
       } else if read_long(bytes, at, 0, is_strict) is :number(high, _) {
+        proof long_number_is_read(bytes, at, end, is_strict)
         first_words[count] = bytes.load_le64(at)
         high_bits[count] = high
       } else {
@@ -129,12 +162,24 @@ pub simd fn read_run<T: Plain>(
         break
       }
 
+      spec found = found + [gather(first_words[count]) | high_bits[count]]
       count += 1
       at = end
     }
 
     // This is a loop of its own so that it's vectorized.
-    for i in 0..count { out.push(convert(gather(first_words[i]) | high_bits[i])) }
+    spec before = out
+    for i in 0..count {
+      invariant identical(out, before + found[..i].map(convert))
+
+      out.push(convert(gather(first_words[i]) | high_bits[i]))
+    }
+
+    prove identical(out, before + found.map(convert))
+    prove identical(
+      cursor(bytes, block, is_strict).numbers().map(convert),
+      found.map(convert) + cursor(bytes, at, is_strict).numbers().map(convert),
+    )
     if is_refused { break }
   }
 

@@ -3,6 +3,7 @@
 // last group may have fewer numbers, and then the codes that it doesn't use are 0.
 part proofs/grouped
 
+import ../format { Cursor }
 import ./words { Scan, WordSize }
 
 pub const group_size = 4
@@ -119,6 +120,12 @@ pub inline fn read(bytes: [u8], at: Size, control: u8, slot: Slot, is_strict: Bo
   if is_strict and size != size_of(n) { :padded } else { :number(n, size) }
 }
 
+spec fn cursor(bytes: [u8], at: Int, is_strict: Bool) -> Cursor {
+  require 0 <= at <= bytes.size
+
+  format.cursor_at(:grouped, is_strict, bytes, at)
+}
+
 // Appends whole groups, starting with the one whose control byte is at `from`, and returns where it
 // stopped. It leaves the last few, and any with a number that's refused, to `read`.
 pub simd fn read_run<T: Plain>(
@@ -132,12 +139,29 @@ pub simd fn read_run<T: Plain>(
 
   claim from <= result <= bytes.size
 
+  // What it appends, and what it leaves, are all that reading one number at a time would give.
+  spec start = cursor(bytes, from, is_strict)
+  spec all = old out + start.numbers().map(convert)
+  claim identical(out + cursor(bytes, result, is_strict).numbers().map(convert), all)
+  claim cursor(bytes, result, is_strict).last() == start.last()
+  claim (out.size - old out.size) % group_size == 0
+
   var at = from
   while at + max_group_bytes <= bytes.size {
+    invariant identical(out + cursor(bytes, at, is_strict).numbers().map(convert), all)
+    invariant cursor(bytes, at, is_strict).last() == start.last()
+    invariant (out.size - old out.size) % group_size == 0
+
     control = bytes[at]
     var group = [u64(0); group_size], end = at + 1, is_padded = false
     for slot in 0..group_size {
+      invariant at + 1 + slot <= end <= at + 1 + 8 * slot
+      invariant (is_strict and is_padded)
+        or cursor(bytes, at, is_strict)
+          .leads_to(in_group(bytes, at, end, slot, is_strict), group[..slot])
+
       code = Int(codes_from(control, slot) & 3)
+      proof one_slot_is_read(bytes, at, end, slot, is_strict)
       group[slot] = bytes.load_le64(end) & largest[code]
       is_padded |= group[slot] < smallest[code]
       end += 1 << code

@@ -3,6 +3,7 @@
 part proofs/prefix
 
 import masks
+import ../format { Cursor }
 import ./words { NumberSize, Scan }
 
 // The largest number that's its own first byte. A larger first byte is this plus a length.
@@ -72,6 +73,12 @@ pub inline fn read(bytes: [u8], at: Size, is_strict: Bool) -> Scan {
   if is_strict and 1 + length != size_of(n) { :padded } else { :number(n, 1 + length) }
 }
 
+spec fn cursor(bytes: [u8], at: Int, is_strict: Bool) -> Cursor {
+  require 0 <= at <= bytes.size
+
+  format.cursor_at(:prefix, is_strict, bytes, at)
+}
+
 // Appends the numbers from `from` on, and returns where it stopped. It leaves the last few, and any
 // that's refused, to `read`. Small and large numbers take the same path here, since a branch
 // between them is hard to predict.
@@ -86,19 +93,33 @@ pub simd fn read_run<T: Plain>(
 
   claim from <= result <= bytes.size
 
+  // What it appends, and what it leaves, are all that reading one number at a time would give.
+  spec start = cursor(bytes, from, is_strict)
+  spec all = old out + start.numbers().map(convert)
+  claim identical(out + cursor(bytes, result, is_strict).numbers().map(convert), all)
+  claim cursor(bytes, result, is_strict).last() == start.last()
+
   var at = from
   while at + block_size + 8 <= bytes.size {
+    invariant identical(out + cursor(bytes, at, is_strict).numbers().map(convert), all)
+    invariant cursor(bytes, at, is_strict).last() == start.last()
+
     block = at
     if masks.bitmask_x32(k => bytes[block + k] > max_small) == 0 {
+      proof small_numbers_are_read(bytes, block, block_size, is_strict)
       for k in 0..block_size { out.push(convert(bytes[block + k])) }
       at += block_size
       continue
     }
 
     while at < block + block_size {
+      invariant identical(out + cursor(bytes, at, is_strict).numbers().map(convert), all)
+      invariant cursor(bytes, at, is_strict).last() == start.last()
+
       length = max(Int(bytes[at]) - max_small, 0)
       n = bytes.load_be64(at + min(length, 1)) >> (64 - 8 * max(length, 1))
       if is_strict & (n < smallest[length]) { return at }
+      proof one_number_is_read(bytes, at, length, n, is_strict)
       out.push(convert(n))
       at += 1 + length
     }

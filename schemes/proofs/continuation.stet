@@ -192,3 +192,56 @@ pub proof fn only_spelling_is_scanned(bytes: [u8]) {
   has_one_spelling(bytes, 0)
   read_is_scan(bytes, 0, true)
 }
+
+// Bytes that are each a whole number are read as themselves.
+proof fn small_numbers_are_read(bytes: [u8], at: Size, count: Size, is_strict: Bool) {
+  require at + count <= bytes.size, every k in 0..count { bytes[at + k] < 0x80 }
+  decreases count
+
+  claim cursor(bytes, at, is_strict)
+    .leads_to(cursor(bytes, at + count, is_strict), bytes[at..at + count].map(byte => u64(byte)))
+
+  if count > 0 {
+    prove scan(bytes[at..], is_strict) == :number(u64(bytes[at]), 1)
+    prove cursor(bytes, at, is_strict).next() == cursor(bytes, at + 1, is_strict)
+    small_numbers_are_read(bytes, at + 1, count - 1, is_strict)
+  }
+}
+
+// How `read_run` sees padding in a whole block at once.
+proof fn no_last_byte_is_zero(zeros: u64, last_bytes: u64) {
+  claim (zeros & (~last_bytes <<% 1)) != 0
+    or every k in 1..64 { not has_bit(zeros, k) or has_bit(last_bytes, k - 1) } by bits
+}
+
+// The two ways in which `read_run`'s inner loop takes the number that ends at `end`.
+proof fn short_number_is_read(bytes: [u8], at: Size, end: Size, is_strict: Bool) {
+  require at < end <= at + 8 <= bytes.size
+  require every k in at..end { (bytes[k] < 0x80) == (k == end - 1) }
+  require not is_strict or end == at + 1 or bytes[end - 1] != 0
+
+  spec n = gather(words.first_bytes(bytes.load_le64(at), end - at))
+  claim cursor(bytes, at, is_strict).leads_to(cursor(bytes, end, is_strict), [n])
+
+  short_word_is_read(words.load(bytes, at), end - at)
+  prove read(bytes, at, is_strict) == :number(n, end - at)
+  read_is_scan(bytes, at, is_strict)
+  prove cursor(bytes, at, is_strict).next() == cursor(bytes, end, is_strict)
+}
+
+proof fn long_number_is_read(bytes: [u8], at: Size, end: Size, is_strict: Bool) {
+  require at + 8 < end <= bytes.size
+  require every k in at..end { (bytes[k] < 0x80) == (k == end - 1) }
+
+  claim if read_long(bytes, at, 0, is_strict) is :number(high, _) {
+    cursor(bytes, at, is_strict)
+      .leads_to(cursor(bytes, end, is_strict), [gather(bytes.load_le64(at)) | high])
+  }
+
+  if read_long(bytes, at, 0, is_strict) is :number(high, _) {
+    long_word_is_read(words.load(bytes, at), 0, 0)
+    prove read(bytes, at, is_strict) == :number(gather(bytes.load_le64(at)) | high, end - at)
+    read_is_scan(bytes, at, is_strict)
+    prove cursor(bytes, at, is_strict).next() == cursor(bytes, end, is_strict)
+  }
+}

@@ -90,3 +90,29 @@ pub proof fn only_spelling_is_scanned(bytes: [u8], code: Code) {
   has_one_spelling(bytes, 0, u8(code), 0)
   read_is_scan(bytes, 0, u8(code), 0, true)
 }
+
+// The cursor before a slot of the group at `at`, when the slots before it end at `end`.
+spec fn in_group(bytes: [u8], at: Int, end: Int, slot: Int, is_strict: Bool) -> Cursor {
+  require 0 <= at < end <= bytes.size, 0 <= slot <= group_size
+
+  if slot == 0 { return cursor(bytes, at, is_strict) }
+  Cursor { ..cursor(bytes, end, is_strict), codes: codes_in(bytes[at])[slot..] }
+}
+
+// One pass of `read_run`'s inner loop.
+proof fn one_slot_is_read(bytes: [u8], at: Size, end: Size, slot: Slot, is_strict: Bool) {
+  require at < end, end + 8 <= bytes.size, slot > 0 or end == at + 1
+
+  spec code = Int(codes_from(bytes[at], slot) & 3)
+  spec n = bytes.load_le64(end) & largest[code]
+  spec before = in_group(bytes, at, end, slot, is_strict)
+  spec after = in_group(bytes, at, end + (1 << code), slot + 1, is_strict)
+  claim (is_strict and n < smallest[code]) or before.leads_to(after, [n])
+
+  if not is_strict or n >= smallest[code] {
+    prove read(bytes, end, bytes[at], slot, is_strict) == :number(n, 1 << code) by { cases code }
+    read_is_scan(bytes, end, bytes[at], slot, is_strict)
+    prove before.scan() == :number(n, 1 << code)
+    prove before.next() == after
+  }
+}

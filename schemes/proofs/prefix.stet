@@ -128,3 +128,32 @@ pub proof fn only_spelling_is_scanned(bytes: [u8]) {
   has_one_spelling(bytes, 0)
   read_is_scan(bytes, 0, true)
 }
+
+// Bytes that are each a whole number are read as themselves.
+proof fn small_numbers_are_read(bytes: [u8], at: Size, count: Size, is_strict: Bool) {
+  require at + count <= bytes.size, every k in 0..count { bytes[at + k] <= max_small }
+  decreases count
+
+  claim cursor(bytes, at, is_strict)
+    .leads_to(cursor(bytes, at + count, is_strict), bytes[at..at + count].map(byte => u64(byte)))
+
+  if count > 0 {
+    prove scan(bytes[at..], is_strict) == :number(u64(bytes[at]), 1)
+    prove cursor(bytes, at, is_strict).next() == cursor(bytes, at + 1, is_strict)
+    small_numbers_are_read(bytes, at + 1, count - 1, is_strict)
+  }
+}
+
+// One pass of `read_run`'s inner loop.
+proof fn one_number_is_read(bytes: [u8], at: Size, length: Int, n: u64, is_strict: Bool) {
+  require at + 9 <= bytes.size, length == max(Int(bytes[at]) - max_small, 0)
+  require n == bytes.load_be64(at + min(length, 1)) >> (64 - 8 * max(length, 1))
+  require not is_strict or n >= smallest[length]
+
+  claim cursor(bytes, at, is_strict).leads_to(cursor(bytes, at + 1 + length, is_strict), [n])
+
+  prove read(bytes, at, is_strict) == :number(n, 1 + length) by { cases length }
+
+  read_is_scan(bytes, at, is_strict)
+  prove cursor(bytes, at, is_strict).next() == cursor(bytes, at + 1 + length, is_strict)
+}
