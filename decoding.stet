@@ -3,7 +3,10 @@ part of varints
 // Reads a whole input, which has to end where a number does.
 pub fn decode(scheme: Scheme, bytes: [u8], strictness: Strictness = :strict) -> List<u64>
     fails Error {
-  tested claim if succeeds and strictness == :strict { encode(scheme, result) == bytes }
+  spec start = format.start(scheme, strictness == :strict, bytes)
+  claim succeeds == (start.last().cursor.problem() is none)
+  claim if succeeds { result == start.cursor.numbers() }
+  claim if fails error { start.last().has_error(error) }
 
   decode_by(scheme, bytes, strictness, n => n)
 }
@@ -11,6 +14,11 @@ pub fn decode(scheme: Scheme, bytes: [u8], strictness: Strictness = :strict) -> 
 // Like `decode`, for what `encode_signed` wrote.
 pub fn decode_signed(scheme: Scheme, bytes: [u8], strictness: Strictness = :strict) -> List<Int>
     fails Error {
+  spec start = format.start(scheme, strictness == :strict, bytes)
+  claim succeeds == (start.last().cursor.problem() is none)
+  claim if succeeds { result == start.cursor.numbers().map(unzigzag) }
+  claim if fails error { start.last().has_error(error) }
+
   decode_by(scheme, bytes, strictness, unzigzag)
 }
 
@@ -69,8 +77,17 @@ fn Decoder.read_all<T: Plain>(
 
   claim terminates
 
+  spec start = (old self).progress(bytes)
+  spec all = old out + start.cursor.numbers().map(from_unsigned)
+  claim identical(out, all)
+  claim @progress(bytes) == start.last() and @at <= bytes.size
+  claim fails == start.last().cursor.is_refused()
+  claim if fails error { start.last().has_error(error) }
+
   loop {
     decreases bytes.size - @at
+    invariant identical(out + @progress(bytes).cursor.numbers().map(from_unsigned), all)
+    invariant @progress(bytes).last() == start.last()
 
     // A scheme's fast loop does most of the work, and `next` does what it leaves.
     before = out.size
@@ -83,6 +100,8 @@ fn Decoder.read_all<T: Plain>(
     }
 
     @count = add_count(@count, out.size - before)
+    prove identical(out + @progress(bytes).cursor.numbers().map(from_unsigned), all)
+    prove @progress(bytes).last() == start.last()
     n = @next(bytes) else return
     out.push(from_unsigned(n))
   }
@@ -131,11 +150,11 @@ inline fn Decoder.next_start(self, bytes: [u8]) -> Size {
 
 // Fails unless the input may end here. It's for when `next` has returned none.
 fn Decoder.check_end(self, bytes: [u8]) fails Error {
-  proved require @at <= bytes.size
-
   spec here = @progress(bytes)
-  claim if here.cursor.scan() == :short { succeeds == (here.cursor.problem() is none) }
-  claim if here.cursor.scan() == :short and fails error { here.has_error(error) }
+  proved require @at <= bytes.size and here.cursor.scan() == :short
+
+  claim succeeds == (here.cursor.problem() is none)
+  claim if fails error { here.has_error(error) }
 
   slot = @count % group_size
   is_number_promised = slot > 0 and grouped.codes_from(@control, slot) != 0

@@ -1,5 +1,45 @@
 // Laws that relate several of the package's calls. Users can't import this file.
-import ./varints { Scheme, encode, encode_signed, price, price_signed, unzigzag, zigzag }
+import ./format
+import ./varints {
+  Scheme, Strictness, decode, decode_signed, encode, encode_signed, price, price_signed, unzigzag,
+  zigzag,
+}
+
+// Rule 1.
+pub fn every_list_comes_back(scheme: Scheme, numbers: [u64], strictness: Strictness) -> Bool {
+  claim succeeds and result
+
+  bytes = encode(scheme, numbers)
+  proof format.spelling_is_read(format.start(scheme, strictness == :strict, bytes).cursor, numbers)
+  decode(scheme, bytes, strictness) == numbers
+}
+
+pub fn every_signed_list_comes_back(
+  scheme: Scheme,
+  numbers: [Int],
+  strictness: Strictness,
+) -> Bool {
+  claim succeeds and result
+
+  bytes = encode_signed(scheme, numbers)
+  spec unsigned = numbers.map(zigzag)
+  proof format.spelling_is_read(format.start(scheme, strictness == :strict, bytes).cursor, unsigned)
+  prove every i in 0..numbers.size { unzigzag(unsigned[i]) == numbers[i] } by {
+    zigzag_loses_nothing(numbers[i], 0)
+  }
+
+  decode_signed(scheme, bytes, strictness) == numbers
+}
+
+// Rule 2.
+pub proof fn a_list_has_one_spelling(scheme: Scheme, bytes: [u8]) {
+  claim if decode(scheme, bytes) returns numbers { encode(scheme, numbers) == bytes }
+  claim if decode_signed(scheme, bytes) returns numbers { encode_signed(scheme, numbers) == bytes }
+
+  cursor = format.start(scheme, true, bytes).cursor
+  if cursor.last().problem() is none { format.only_spelling_is_read(cursor) }
+  prove cursor.numbers().map(unzigzag).map(zigzag) == cursor.numbers()
+}
 
 // Signed and unsigned numbers pair off exactly, so signed ones are as safe as the others.
 pub proof fn zigzag_loses_nothing(signed: Int, unsigned: u64) {

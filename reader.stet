@@ -70,11 +70,23 @@ pub fn Reader.next_signed(edit self) -> Step<Int> fails Error {
 // Appends every number that's ready, which is faster than calling `next` for each. If it fails, it
 // has appended the numbers before the bad one.
 pub fn Reader.read_into(edit self, edit out: List<u64>) fails Error {
+  spec before = (old self).progress()
+  claim @progress() == before.last()
+  claim out == old out + before.cursor.numbers()
+  claim fails == before.last().cursor.is_refused()
+  claim if fails error { before.last().has_error(error) }
+
   @decoder.read_all(@buffer, edit out, n => n)
 }
 
 // Like `read_into`, for signed numbers.
 pub fn Reader.read_signed_into(edit self, edit out: List<Int>) fails Error {
+  spec before = (old self).progress()
+  claim @progress() == before.last()
+  claim out == old out + before.cursor.numbers().map(unzigzag)
+  claim fails == before.last().cursor.is_refused()
+  claim if fails error { before.last().has_error(error) }
+
   @decoder.read_all(@buffer, edit out, unzigzag)
 }
 

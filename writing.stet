@@ -3,10 +3,16 @@ part of varints
 // Returns the one spelling of these numbers that strict reading accepts. To write a long list in
 // batches and join them, give each batch but the last a multiple of four numbers, since the grouped
 // scheme can't carry on after a group that isn't full.
-pub fn encode(scheme: Scheme, numbers: [u64]) -> List<u8> { encode_by(scheme, numbers, n => n) }
+pub fn encode(scheme: Scheme, numbers: [u64]) -> List<u8> {
+  claim result == format.spelling(scheme, numbers)
+
+  encode_by(scheme, numbers, n => n)
+}
 
 // Like `encode`, for signed numbers. Those near zero are short, on either side of it.
 pub fn encode_signed(scheme: Scheme, numbers: [Int]) -> List<u8> {
+  claim result == format.spelling(scheme, numbers.map(zigzag))
+
   encode_by(scheme, numbers, zigzag)
 }
 
