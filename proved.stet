@@ -1,8 +1,10 @@
 // Laws that relate several of the package's calls. Users can't import this file.
-import ./format
+part proofs/pieces
+
+import ./format { Progress }
 import ./varints {
-  Scheme, Strictness, decode, decode_signed, encode, encode_signed, price, price_signed, unzigzag,
-  zigzag,
+  Error, Reader, Scheme, Strictness, decode, decode_signed, encode, encode_signed, price,
+  price_signed, unzigzag, zigzag,
 }
 
 // Rule 1.
@@ -41,6 +43,25 @@ pub proof fn a_list_has_one_spelling(scheme: Scheme, bytes: [u8]) {
   prove cursor.numbers().map(unzigzag).map(zigzag) == cursor.numbers()
 }
 
+// Rule 3. However a reader is fed and read, it ends as `decode` does on the whole input.
+pub fn pieces_change_nothing(
+  scheme: Scheme,
+  strictness: Strictness,
+  bytes: [u8],
+  calls: [Call],
+) -> Bool {
+  claim result
+
+  var taken = List<u64>()
+  read_by(calls, scheme, strictness, bytes, edit taken) catch error {
+    _ = decode(scheme, bytes, strictness) catch whole_error { return error == whole_error }
+    return false
+  }
+
+  numbers = decode(scheme, bytes, strictness) catch _ { return false }
+  taken == numbers
+}
+
 // Signed and unsigned numbers pair off exactly, so signed ones are as safe as the others.
 pub proof fn zigzag_loses_nothing(signed: Int, unsigned: u64) {
   claim unzigzag(zigzag(signed)) == signed
@@ -57,3 +78,7 @@ pub proof fn no_scheme_beats_the_advice(other: Scheme, sample: [u64], signed: [I
   claim encode_signed(price_signed(signed).recommended(), signed).size
     <= encode_signed(other, signed).size
 }
+
+// `push` takes up to this many more bytes of the input.
+pub type Call = push(Size) | read(Read)
+pub type Read = next | next_signed | read_into | read_signed_into

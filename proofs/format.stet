@@ -74,3 +74,32 @@ proof fn slots_are_spelled(numbers: [u64], open_slots: Int) {
 
   if count > 0 { slots_are_spelled(numbers[1..], open_slots - 1) }
 }
+
+// More bytes can end a wait, but can't change a number or a refusal.
+pub proof fn more_keeps_next(cursor: Cursor, more: [u8]) {
+  require cursor.scan() != :short
+
+  claim cursor.pushed(more).scan() == cursor.scan()
+  claim cursor.pushed(more).opened() == cursor.opened().pushed(more)
+  claim cursor.pushed(more).next() == cursor.next().pushed(more)
+
+  here = cursor.opened()
+  prove cursor.pushed(more).opened() == here.pushed(more)
+  match cursor.scheme {
+    :continuation => continuation.scan_ignores_more(here.rest, more, cursor.is_strict)
+    :prefix => prefix.scan_ignores_more(here.rest, more, cursor.is_strict)
+    :grouped => grouped.scan_ignores_more(here.rest, more, here.codes[0], cursor.is_strict)
+  }
+}
+
+// So reading can stop where the bytes do, and go on from there when there are more.
+pub proof fn more_keeps_numbers(cursor: Cursor, more: [u8]) {
+  decreases cursor.rest.size
+
+  claim cursor.pushed(more).leads_to(cursor.last().pushed(more), cursor.numbers())
+
+  if cursor.scan() is :number(_, _) {
+    more_keeps_next(cursor, more)
+    more_keeps_numbers(cursor.next(), more)
+  }
+}
