@@ -82,7 +82,7 @@ pub spec fn Cursor.numbers(self) -> List<u64> {
 pub spec fn Cursor.last(self) -> Cursor {
   decreases @rest.size
 
-  claim result.scan() is not :number(_, _)
+  claim result.scan() is not :number(_, _) and result.rest.size <= @rest.size
 
   if @scan() is :number(_, _) { @next().last() } else { self }
 }

@@ -62,6 +62,42 @@ pub fn pieces_change_nothing(
   taken == numbers
 }
 
+// Rule 4. A strict error points just past the good numbers, and any control byte after them.
+pub fn an_error_is_where_the_good_numbers_end(scheme: Scheme, bytes: [u8], calls: [Call]) -> Bool {
+  claim result
+
+  var good = List<u64>()
+  proof format.reading_stops_after_spelling(format.start(scheme, true, bytes).cursor)
+  read_by(calls, scheme, :strict, bytes, edit good) catch error {
+    control_bytes = Int(scheme == :grouped and good.size % 4 == 0)
+    return error.index == good.size and error.offset == encode(scheme, good).size + control_bytes
+  }
+
+  true
+}
+
+// Whatever comes after a list's bytes, the error isn't laid on that list, or outside the input.
+pub fn good_numbers_are_never_blamed(
+  scheme: Scheme,
+  strictness: Strictness,
+  good: [u64],
+  junk: [u8],
+) -> Bool {
+  claim result
+
+  written = encode(scheme, good)
+  spec cursor = format.start(scheme, strictness == :strict, written).cursor
+  proof format.spelling_is_read(cursor, good)
+  proof format.more_keeps_numbers(cursor, junk)
+  _ = decode(scheme, written + junk, strictness) catch error {
+    return error.index >= good.size
+      and written.size <= error.offset <= written.size + junk.size
+      and error.problem != :unread
+  }
+
+  true
+}
+
 // Signed and unsigned numbers pair off exactly, so signed ones are as safe as the others.
 pub proof fn zigzag_loses_nothing(signed: Int, unsigned: u64) {
   claim unzigzag(zigzag(signed)) == signed

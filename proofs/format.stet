@@ -103,3 +103,29 @@ pub proof fn more_keeps_numbers(cursor: Cursor, more: [u8]) {
     more_keeps_numbers(cursor.next(), more)
   }
 }
+
+// Strict reading stops just past the spelling of the numbers that it has read.
+pub proof fn reading_stops_after_spelling(cursor: Cursor) {
+  require cursor.is_strict, cursor.rest.size <= Size.max_items()
+  require cursor.codes.size < group_size, cursor.scheme == :grouped or cursor.codes.size == 0
+  decreases cursor.rest.size
+
+  spec (numbers, last) = (cursor.numbers(), cursor.last())
+  claim cursor.rest.size - last.rest.size
+    == spelling_in(cursor.scheme, numbers, cursor.codes.size).size
+  claim last.scheme == cursor.scheme and last.codes.size < group_size
+  claim cursor.scheme != :grouped
+    or (numbers.size + last.codes.size) % group_size == cursor.codes.size
+
+  if cursor.scan() is :number(n, size) {
+    here = cursor.opened()
+    match cursor.scheme {
+      :continuation => continuation.only_spelling_is_scanned(here.rest)
+      :prefix => prefix.only_spelling_is_scanned(here.rest)
+      :grouped => grouped.only_spelling_is_scanned(here.rest, here.codes[0])
+    }
+
+    reading_stops_after_spelling(cursor.next())
+    prove numbers[1..] == cursor.next().numbers()
+  }
+}
