@@ -7,7 +7,7 @@ import ./varints {
   price_signed, unzigzag, zigzag,
 }
 
-// Rule 1.
+// Rule 1 of NOTES.md. A law that returns a Bool makes the real calls, and is proved to be true.
 pub fn every_list_comes_back(scheme: Scheme, numbers: [u64], strictness: Strictness) -> Bool {
   claim succeeds and result
 
@@ -26,9 +26,7 @@ pub fn every_signed_list_comes_back(
   bytes = encode_signed(scheme, numbers)
   spec unsigned = numbers.map(zigzag)
   proof format.spelling_is_read(format.start(scheme, strictness == :strict, bytes).cursor, unsigned)
-  prove every i in 0..numbers.size { unzigzag(unsigned[i]) == numbers[i] } by {
-    zigzag_loses_nothing(numbers[i], 0)
-  }
+  prove every i in 0..numbers.size { unzigzag(unsigned[i]) == numbers[i] }
 
   decode_signed(scheme, bytes, strictness) == numbers
 }

@@ -22,7 +22,7 @@ pub fn Reader.new(scheme: Scheme, strictness: Strictness = :strict) -> Reader {
 pub fn Reader.push(edit self, piece: [u8]) {
   claim @progress() == (old self).progress().pushed(piece)
 
-  // It never moves more bytes than it drops.
+  // If it drops any bytes, and so moves the others down, it moves no more than it drops.
   claim @decoder.dropped == old @decoder.dropped
     or @buffer.size - piece.size <= @decoder.dropped - old @decoder.dropped
 

@@ -84,7 +84,6 @@ pub proof fn more_keeps_next(cursor: Cursor, more: [u8]) {
   claim cursor.pushed(more).next() == cursor.next().pushed(more)
 
   here = cursor.opened()
-  prove cursor.pushed(more).opened() == here.pushed(more)
   match cursor.scheme {
     :continuation => continuation.scan_ignores_more(here.rest, more, cursor.is_strict)
     :prefix => prefix.scan_ignores_more(here.rest, more, cursor.is_strict)
@@ -126,6 +125,5 @@ pub proof fn reading_stops_after_spelling(cursor: Cursor) {
     }
 
     reading_stops_after_spelling(cursor.next())
-    prove numbers[1..] == cursor.next().numbers()
   }
 }

@@ -22,7 +22,6 @@ fn read_by(
     match call {
       :push(size) => {
         end = min(at + size, bytes.size)
-        prove bytes[at..end] + bytes[end..] == bytes[at..]
         reader.push(bytes[at..end])
         at = end
       }

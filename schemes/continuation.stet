@@ -29,10 +29,12 @@ spec fn last_byte(bytes: [u8]) -> Int {
   if bytes.size == 0 or bytes[0] < 128 { 0 } else { 1 + last_byte(bytes[1..]) }
 }
 
+// The number whose digits in base 128 these are, lowest first.
 spec fn value_of(bytes: [u8]) -> Int {
   if bytes.size == 0 { 0 } else { bytes[0] % 128 + 128 * value_of(bytes[1..]) }
 }
 
+// The bytes that are written for n.
 pub spec fn spelling(n: u64) -> List<u8> {
   claim result.size == size_of(n)
 
@@ -83,6 +85,7 @@ pub inline fn read(bytes: [u8], at: Size, is_strict: Bool) -> Scan {
   if is_strict and size != size_of(n) { :padded } else { :number(n, size) }
 }
 
+// Where `read_run` is, as format.stet sees it.
 spec fn cursor(bytes: [u8], at: Int, is_strict: Bool) -> Cursor {
   require 0 <= at <= bytes.size
 
@@ -130,13 +133,15 @@ pub simd fn read_run<T: Plain>(
 
     var count = 0, is_refused = false
     spec var found = List<u64>()
+
+    // Unless the block is padded, a zero byte in it is a whole number.
     proof no_last_byte_is_zero(zeros, last_bytes)
     prove every k in 1..block_size {
       is_padded or bytes[block + k] != 0 or bytes[block + k - 1] < 0x80
     }
 
     while last_bytes != 0 {
-      invariant at > block or last_bytes != 0
+      invariant at > block or last_bytes != 0  // So each block moves `at` on.
       invariant block + count <= at <= block + block_size
       invariant every k in 0..block_size {
         has_bit(last_bytes, k) == (block + k >= at and bytes[block + k] < 0x80)
@@ -148,6 +153,8 @@ pub simd fn read_run<T: Plain>(
 
       end = block + masks.first_set_bit(last_bytes) + 1
       last_bytes = masks.clear_first_set_bit(last_bytes)
+
+      // These bytes are one number, since only the last of them is below 0x80.
       prove every k in at..end { (bytes[k] < 0x80) == (k == end - 1) }
       if end - at <= 8 {
         proof short_number_is_read(bytes, at, end, is_strict)

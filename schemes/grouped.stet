@@ -120,6 +120,7 @@ pub inline fn read(bytes: [u8], at: Size, control: u8, slot: Slot, is_strict: Bo
   if is_strict and size != size_of(n) { :padded } else { :number(n, size) }
 }
 
+// Where `read_run` is, as format.stet sees it.
 spec fn cursor(bytes: [u8], at: Int, is_strict: Bool) -> Cursor {
   require 0 <= at <= bytes.size
 

@@ -25,6 +25,7 @@ pub spec fn scan(bytes: [u8], is_strict: Bool) -> Scan {
   :number(u64.wrap(big_endian(bytes[1..size])), size)
 }
 
+// The bytes that are written for n.
 pub spec fn spelling(n: u64) -> List<u8> {
   claim result.size == size_of(n)
 
@@ -73,6 +74,7 @@ pub inline fn read(bytes: [u8], at: Size, is_strict: Bool) -> Scan {
   if is_strict and 1 + length != size_of(n) { :padded } else { :number(n, 1 + length) }
 }
 
+// Where `read_run` is, as format.stet sees it.
 spec fn cursor(bytes: [u8], at: Int, is_strict: Bool) -> Cursor {
   require 0 <= at <= bytes.size
 

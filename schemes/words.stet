@@ -64,7 +64,6 @@ pub proof fn first_bytes_are_little_endian(bytes: [u8], at: Size, size: WordSize
   require at + size <= bytes.size
 
   claim first_bytes(load(bytes, at), size) == little_endian(bytes[at..at + size]) by {
-    cases size
     unfold little_endian 9
   }
 

@@ -9,9 +9,7 @@ pub proof fn read_is_scan(bytes: [u8], at: Size, is_strict: Bool) {
   rest = bytes[at..]
   word = words.load(bytes, at)
   last = last_byte(rest)
-  prove every k in 0..8 { byte_of(word, k) == (rest.get(k) else 0) }
   if last < 8 {
-    prove every k in 0..8 { k > last or (byte_of(word, k) < 0x80) == (k == last) }
     short_word_is_read(word, last + 1)
     if last < rest.size { digits_add_up(rest[..last + 1], word, last + 1) }
   } else {
@@ -38,7 +36,6 @@ proof fn digits_add_up(digits: [u8], word: u64, size: words.WordSize) {
       == word_value(word, size)
         + (Int((digits.get(8) else 0) % 128) << 56)
         + (Int((digits.get(9) else 0) % 128) << 63) by {
-    cases digits.size
     unfold value_of 11
   }
 }
@@ -183,7 +180,7 @@ pub proof fn spelling_is_scanned(n: u64, more: [u8], is_strict: Bool) {
 
   reads_back(spelling(n), 0, n, is_strict)
   read_is_scan(spelling(n), 0, is_strict)
-  scan_ignores_more(spelling(n), more, is_strict)
+  scan_ignores_more(spelling(n), more, is_strict)  // So what follows is ignored.
 }
 
 pub proof fn only_spelling_is_scanned(bytes: [u8]) {

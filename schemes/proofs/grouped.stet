@@ -5,9 +5,7 @@ pub proof fn read_is_scan(bytes: [u8], at: Size, control: u8, slot: Slot, is_str
   require at <= bytes.size
 
   spec code = Int(codes_from(control, slot) & 3)
-  claim read(bytes, at, control, slot, is_strict) == scan(bytes[at..], code, is_strict) by {
-    cases code
-  }
+  claim read(bytes, at, control, slot, is_strict) == scan(bytes[at..], code, is_strict)
 
   if at + (1 << code) <= bytes.size { words.first_bytes_are_little_endian(bytes, at, 1 << code) }
 }
@@ -79,7 +77,7 @@ pub proof fn spelling_is_scanned(n: u64, more: [u8], is_strict: Bool) {
 
   reads_back(spelling(n), 0, u8(code_of(n)), 0, n, is_strict)
   read_is_scan(spelling(n), 0, u8(code_of(n)), 0, is_strict)
-  scan_ignores_more(spelling(n), more, code_of(n), is_strict)
+  scan_ignores_more(spelling(n), more, code_of(n), is_strict)  // So what follows is ignored.
 }
 
 pub proof fn only_spelling_is_scanned(bytes: [u8], code: Code) {

@@ -19,10 +19,7 @@ pub proof fn read_is_scan(bytes: [u8], at: Size, is_strict: Bool) {
 proof fn digits_are_big_endian(digits: [u8], word: u64) {
   require 1 <= digits.size <= 8, every k in 0..digits.size { digits[k] == byte_of(word, k) }
 
-  claim word.swap_bytes() >> (64 - 8 * digits.size) == big_endian(digits) by {
-    cases digits.size
-    unfold big_endian 9
-  }
+  claim word.swap_bytes() >> (64 - 8 * digits.size) == big_endian(digits) by { cases digits.size }
 }
 
 proof fn first_digit_shows_padding(word: u64, length: words.WordSize) {
@@ -119,7 +116,7 @@ pub proof fn spelling_is_scanned(n: u64, more: [u8], is_strict: Bool) {
 
   reads_back(spelling(n), 0, n, is_strict)
   read_is_scan(spelling(n), 0, is_strict)
-  scan_ignores_more(spelling(n), more, is_strict)
+  scan_ignores_more(spelling(n), more, is_strict)  // So what follows is ignored.
 }
 
 pub proof fn only_spelling_is_scanned(bytes: [u8]) {
@@ -138,7 +135,6 @@ proof fn small_numbers_are_read(bytes: [u8], at: Size, count: Size, is_strict: B
     .leads_to(cursor(bytes, at + count, is_strict), bytes[at..at + count].map(byte => u64(byte)))
 
   if count > 0 {
-    prove scan(bytes[at..], is_strict) == :number(u64(bytes[at]), 1)
     prove cursor(bytes, at, is_strict).next() == cursor(bytes, at + 1, is_strict)
     small_numbers_are_read(bytes, at + 1, count - 1, is_strict)
   }
@@ -152,8 +148,7 @@ proof fn one_number_is_read(bytes: [u8], at: Size, length: Int, n: u64, is_stric
 
   claim cursor(bytes, at, is_strict).leads_to(cursor(bytes, at + 1 + length, is_strict), [n])
 
-  prove read(bytes, at, is_strict) == :number(n, 1 + length) by { cases length }
+  prove read(bytes, at, is_strict) == :number(n, 1 + length)
 
   read_is_scan(bytes, at, is_strict)
-  prove cursor(bytes, at, is_strict).next() == cursor(bytes, at + 1 + length, is_strict)
 }
