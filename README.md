@@ -74,19 +74,35 @@ million numbers whose widths vary at random from 1 to 32 bits. Pricing all three
 
 ## What's proved, and what's tested
 
-Proved for every input:
+The code's claims say that it follows a plain statement of the formats, which is format.stet and
+each scheme's `scan` and `spelling`. proved.stet has the laws that follow for the calls above.
+
+Proved for every input, in each scheme, signed or unsigned:
+- Any list that's encoded is decoded without an error, and comes back exactly.
+- If strict decoding accepts some bytes, they're the ones that encoding its numbers would write.
+- On any bytes, strict or lenient, `decode` gives just the numbers or the error that the plain
+  statement does. That covers the fast loops, which problem is reported, and where.
+- However the input is cut, and in whatever order `push` and the four reads are called, a reader
+  that's then read to the end and finished gives the same numbers or the same error as `decode`.
+- A reader gives each number as soon as its bytes are there, and never moves past a padded or
+  overflowing one. `read_into` keeps what its list held, and appends every number before that one.
+  `offset` counts just the bytes that were used, and `finish` fails unless nothing is left or promised.
+- In strict reading, the error for bad bytes counts the good numbers before them, and points just
+  past their encoding and any control byte that comes next. Strict or lenient, it never points into
+  an encoded list that the input starts with, or past the input's end.
 - Each price is the size of what `encode` or `encode_signed` returns, and no scheme writes the sample
   in fewer bytes than the recommended one.
-- In each scheme, the code that reads a single number gives back any number that was written, and
-  when it's strict, accepts no other spelling of it. Cutting its input short can make it ask for
-  more, but can't change its answer.
 - Every signed number has its own unsigned one, and converts back exactly.
-- No bytes can make the package index out of range, overflow or loop forever. One thing is checked
-  at run time: a reader panics once its input passes 2^63 bytes.
+- No bytes can make the package index out of range, overflow or loop forever.
 
-Only tested, against a slow, plain model on extreme, generated and damaged input:
-- That whole lists come back exactly, have one spelling, and read the same in any pieces. This
-  covers the code that steps from number to number and from piece to piece, the end of the last
-  group, and the fast loops behind `decode` and `read_into`, which don't go through the proved reader.
-- Which error is reported and where, and that lenient reading accepts padding.
-- That the formats are the ones described above.
+The proofs are about calls that return, so they stop where memory runs out. One thing is checked at
+run time: a reader panics once its input passes 2^63 bytes.
+
+Only tested:
+- That the plain statement is the formats described above, and that `zigzag` numbers as protobuf
+  does. The tests use published and hand-worked examples, and a separate slow model on extreme,
+  generated and damaged input.
+- That reading is strict by default in `Reader.new`, that batches can be joined, how a tie in price
+  is settled, and how an error is worded.
+- That a reader's cost is linear when reads lag behind, and that it holds little when they keep up.
+  It's proved only that one `push` never keeps more old bytes than it drops, if it drops any.
