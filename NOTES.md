@@ -26,6 +26,7 @@
 - An empty list is no bytes. A control byte with no number after it is `:truncated`.
 - A tenth continuation byte above 1 is `:overflow`, so lenient padding stops at ten bytes.
 - An error's offset is that of the number's own first byte, after any control byte.
+- A reader's `offset` counts a control byte only once its group's first number has been taken.
 - A reader never moves past a padded or overflowing number: every later read fails in the same way.
   `read_into` has by then appended the numbers before it.
 - `finish` changes nothing, so a reader can still be given more after it.

@@ -86,12 +86,13 @@ Proved for every input, in each scheme, signed or unsigned:
   that's then read to the end and finished gives the same numbers or the same error as `decode`.
 - A reader gives each number as soon as its bytes are there, and never moves past a padded or
   overflowing one. `read_into` keeps what its list held, and appends every number before that one.
-  `offset` counts just the bytes that were used, and `finish` fails unless nothing is left or promised.
+  `offset` counts just the bytes that were used, and `finish` succeeds just when no bytes are left
+  and no number is promised.
 - In strict reading, the error for bad bytes counts the good numbers before them, and points just
   past their encoding and any control byte that comes next. Strict or lenient, it never points into
   an encoded list that the input starts with, or past the input's end.
-- Each price is the size of what `encode` or `encode_signed` returns, and no scheme writes the sample
-  in fewer bytes than the recommended one.
+- Each price is the size of what `encode` or `encode_signed` returns, and no scheme writes the
+  sample in fewer bytes than the recommended one.
 - Every signed number has its own unsigned one, and converts back exactly.
 - No bytes can make the package index out of range, overflow or loop forever.
 
