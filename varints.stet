@@ -6,6 +6,7 @@
 pub module
 
 must only panic explicitly
+must terminate
 
 part writing, decoding, reader, advice, proofs/decoding
 
