@@ -4,10 +4,18 @@ part of varints
 pub data Prices { continuation: Int, prefix: Int, grouped: Int }
 
 // Prices every scheme, without writing anything. Each price is the size of what `encode` returns.
-pub fn price(sample: [u64]) -> Prices { price_by(sample, n => n) }
+pub fn price(sample: [u64]) -> Prices {
+  claim never panics
+
+  price_by(sample, n => n)
+}
 
 // Like `price`, for what `encode_signed` returns.
-pub fn price_signed(sample: [Int]) -> Prices { price_by(sample, zigzag) }
+pub fn price_signed(sample: [Int]) -> Prices {
+  claim never panics
+
+  price_by(sample, zigzag)
+}
 
 fn price_by<T>(sample: [T], to_unsigned: pure fn(T) -> u64) -> Prices {
   claim result.continuation == sample.sum(n => continuation.size_of(to_unsigned(n)))

@@ -7,6 +7,7 @@ pub fn decode(scheme: Scheme, bytes: [u8], strictness: Strictness = :strict) -> 
   claim succeeds == (start.last().cursor.problem() is none)
   claim if succeeds { result == start.cursor.numbers() }
   claim if fails error { start.last().has_error(error) }
+  claim never panics except [add_count]
 
   decode_by(scheme, bytes, strictness, n => n)
 }
@@ -18,6 +19,7 @@ pub fn decode_signed(scheme: Scheme, bytes: [u8], strictness: Strictness = :stri
   claim succeeds == (start.last().cursor.problem() is none)
   claim if succeeds { result == start.cursor.numbers().map(unzigzag) }
   claim if fails error { start.last().has_error(error) }
+  claim never panics except [add_count]
 
   decode_by(scheme, bytes, strictness, unzigzag)
 }
@@ -76,6 +78,7 @@ fn Decoder.read_all<T: Plain>(
   require @at <= bytes.size
 
   claim terminates
+  claim never panics except [add_count]
 
   spec start = (old self).progress(bytes)
   spec all = old out + start.cursor.numbers().map(from_unsigned)
@@ -86,6 +89,7 @@ fn Decoder.read_all<T: Plain>(
 
   loop {
     decreases bytes.size - @at
+    invariant @at <= bytes.size
     invariant identical(out + @progress(bytes).cursor.numbers().map(from_unsigned), all)
     invariant @progress(bytes).last() == start.last()
 

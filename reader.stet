@@ -21,6 +21,7 @@ pub fn Reader.new(scheme: Scheme, strictness: Strictness = :strict) -> Reader {
 // Adds the next piece of the input. The reader keeps a copy until its numbers have been taken.
 pub fn Reader.push(edit self, piece: [u8]) {
   claim @progress() == (old self).progress().pushed(piece)
+  claim never panics except [add_count]
 
   // If it drops any bytes, and so moves the others down, it moves no more than it drops.
   claim @decoder.dropped == old @decoder.dropped
@@ -47,6 +48,8 @@ pub fn Reader.next(edit self) -> Step<u64> fails Error {
     if before.cursor.scan() is :number(n, _) { result == :value(n) } else { result == :need_more }
   }
 
+  claim never panics except [add_count]
+
   if @decoder.next(@buffer) is some(n) { :value(n) } else { :need_more }
 }
 
@@ -64,6 +67,8 @@ pub fn Reader.next_signed(edit self) -> Step<Int> fails Error {
     }
   }
 
+  claim never panics except [add_count]
+
   if @decoder.next(@buffer) is some(n) { :value(unzigzag(n)) } else { :need_more }
 }
 
@@ -75,6 +80,7 @@ pub fn Reader.read_into(edit self, edit out: List<u64>) fails Error {
   claim out == old out + before.cursor.numbers()
   claim fails == before.last().cursor.is_refused()
   claim if fails error { before.last().has_error(error) }
+  claim never panics except [add_count]
 
   @decoder.read_all(@buffer, edit out, n => n)
 }
@@ -86,6 +92,7 @@ pub fn Reader.read_signed_into(edit self, edit out: List<Int>) fails Error {
   claim out == old out + before.cursor.numbers().map(unzigzag)
   claim fails == before.last().cursor.is_refused()
   claim if fails error { before.last().has_error(error) }
+  claim never panics except [add_count]
 
   @decoder.read_all(@buffer, edit out, unzigzag)
 }
@@ -93,6 +100,7 @@ pub fn Reader.read_signed_into(edit self, edit out: List<Int>) fails Error {
 // How many bytes of the input the numbers that were taken have used.
 pub fn Reader.offset(self) -> Int {
   claim result == @progress().offset()
+  claim never panics except [add_count]
 
   add_count(@decoder.dropped, @decoder.at)
 }
@@ -101,6 +109,7 @@ pub fn Reader.offset(self) -> Int {
 pub fn Reader.finish(self) fails Error {
   claim succeeds == (@progress().cursor.problem() is none)
   claim if fails error { @progress().has_error(error) }
+  claim never panics except [add_count]
 
   var ahead = copy @decoder
   if ahead.next(@buffer) is not none { fail @decoder.error(:unread, @buffer) }

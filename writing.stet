@@ -5,6 +5,7 @@ part of varints
 // scheme can't carry on after a group that isn't full.
 pub fn encode(scheme: Scheme, numbers: [u64]) -> List<u8> {
   claim result == format.spelling(scheme, numbers)
+  claim never panics
 
   encode_by(scheme, numbers, n => n)
 }
@@ -12,6 +13,7 @@ pub fn encode(scheme: Scheme, numbers: [u64]) -> List<u8> {
 // Like `encode`, for signed numbers. Those near zero are short, on either side of it.
 pub fn encode_signed(scheme: Scheme, numbers: [Int]) -> List<u8> {
   claim result == format.spelling(scheme, numbers.map(zigzag))
+  claim never panics
 
   encode_by(scheme, numbers, zigzag)
 }
