@@ -23,7 +23,7 @@ fn main() {
     while reader.next() is :value(n) { Console.print("{n}") }
   }
 
-  reader.finish()  // This fails if the input was cut short.
+  reader.finish()  // This fails if the input ended inside a number.
 }
 ```
 
@@ -50,6 +50,9 @@ An `Error` has the bad number's byte `offset` and its `index`, both from 0 in th
 `problem`: `:truncated`, `:padded`, `:overflow` or, from `finish`, `:unread`. Reading is strict
 unless you pass `:lenient` to `decode` or `Reader.new`. That accepts padding, but never overflow.
 
+No scheme stores a count, so input that's cut between two numbers can read as a shorter list, with
+no error. If you need to notice that, send the count or the size too.
+
 ## Schemes
 
 | Scheme | Format | A number takes | Best for numbers such as |
@@ -59,7 +62,8 @@ unless you pass `:lenient` to `decode` or `Reader.new`. That accepts padding, bu
 | `:grouped` | A control byte has two bits for each of four numbers, lowest first, for 1, 2, 4 or 8 bytes, also lowest first. The last group may be short, and its unused bits are 0. | 1¼ to 8¼ bytes | 16,384 to 65,535 |
 
 To write a long list in batches, give each but the last a multiple of four numbers. The grouped
-scheme can't carry on after a short group.
+scheme can't carry on after a short group, and reading may not notice: the bytes for `[1]` and then
+those for `[2]` are read as `[1, 0, 2]`.
 
 ## Speed
 

@@ -2,8 +2,8 @@ part of varints
 
 // Reads an input that arrives in pieces, which may be cut anywhere. Push a piece, take numbers
 // until it asks for more, and call `finish` when the input ends. Only `finish` can tell that the
-// input was cut short. A reader never moves past a bad number, so every later read fails in the
-// same way.
+// last number was cut short, and a cut between two numbers can go unnoticed. A reader never moves
+// past a bad number, so every later read fails in the same way.
 pub type Reader { decoder: Decoder, buffer: List<u8> }
   claim @decoder.at <= @buffer.size
 

@@ -12,7 +12,7 @@ fn receive(scheme: Scheme, bytes: [u8]) -> List<Int> {
     while reader.next_signed() is :value(reading) { received.push(reading) }
   }
 
-  reader.finish()  // Without this, input that was cut short would go unnoticed.
+  reader.finish()  // Without this, a number that was cut short would go unnoticed.
   received
 }
 
