@@ -98,10 +98,10 @@ Proved for every input, in each scheme, signed or unsigned:
 - Each price is the size of what `encode` or `encode_signed` returns, and no scheme writes the
   sample in fewer bytes than the recommended one.
 - Every signed number has its own unsigned one, and converts back exactly.
-- No bytes can make the package index out of range, overflow or loop forever.
+- Writing, reading and pricing always end, and no bytes or numbers can make them panic.
 
-The proofs are about calls that return, so they stop where memory runs out. One thing is checked at
-run time: a reader panics once its input passes 2^63 bytes.
+There are two exceptions. Memory can run out, and a reader panics once its input passes 2^63 bytes.
+That limit is checked at run time, and the proofs take the check on trust.
 
 Only tested:
 - That the plain statement is the formats described above, and that `zigzag` numbers as protobuf
@@ -110,4 +110,3 @@ Only tested:
 - That reading is strict by default in `Reader.new`, that batches can be joined, how a tie in price
   is settled, and how an error is worded.
 - That a reader's cost is linear when reads lag behind, and that it holds little when they keep up.
-  It's proved only that one `push` never keeps more old bytes than it drops, if it drops any.
