@@ -1,22 +1,11 @@
 # Notes
 
 ## Open questions about the spec
-- **Should there be a writer that takes numbers in batches?** The spec asks only for resumable
-  reading, so there's none. Under `:grouped`, a batch that isn't a multiple of four spoils what's
-  joined after it, sometimes with no error: `[1]` and then `[2]` read as `[1, 0, 2]`. The other
-  schemes join freely, so a caller who appends may first meet this when the advice changes. A writer
-  that held back a short group would prevent it.
-- **Should a cut between two numbers be an error?** No scheme stores a count, so such input reads as
-  a shorter list, unless a control byte has a code other than 0 for a number that's missing. A count
-  would catch it, but adds bytes, and the output would no longer be plain LEB128 or VarU64.
-- **Which bytes does each scheme write?** The spec names three families and no formats. We chose
-  LEB128 for continuation bits, and VarU64 for a length in the first byte. A group's lengths are 1,
-  2, 4 or 8 bytes, since the usual 1 to 4 can't hold 64 bits. With these, each scheme is the
-  smallest for some sample.
-- **How large is a "whole number"?** We take 64 bits, signed or unsigned, since the spec speaks of
-  eight bytes.
-- **What is reading that isn't strict?** We take it to accept padding, and nothing else. Strict
-  reading is the default.
+- **Should a writer that's never finished be refused?** We let a program drop one, so that it can
+  give up when its socket or file fails. So a program that takes the bytes but forgets `finish`
+  works under the other schemes, and under `:grouped` loses up to three numbers with no error.
+  Declaring the type `must finish` would stop that compiling, but every caller would then have to
+  catch each failure just to finish its writer.
 
 ## Rules that must always hold
 1. Every integer that I write comes back exactly, including the extremes.
@@ -26,8 +15,18 @@
 4. Bad bytes never crash my program. I get an error that says where they are.
 5. A scheme's price is the number of bytes that it really writes, and no scheme writes my sample in
    fewer bytes than the recommended one.
+6. However I batch my numbers, and whenever I take the bytes, what a finished writer has handed out
+   is exactly what encoding the whole list at once gives.
+7. The bytes that I've taken so far, once I've taken all that are ready, read strictly as all the
+   numbers that I've given, less those held back.
 
 ## Other rules
+- The formats are LEB128, VarU64, and groups of four whose numbers take 1, 2, 4 or 8 bytes.
+- Numbers have 64 bits, signed or unsigned.
+- Reading is strict by default. Lenient reading accepts padding, and nothing else.
+- No scheme stores a count, since the bytes must remain plain LEB128 and VarU64. So input that's cut
+  between two numbers reads as a shorter list, unless a control byte has a code other than 0 for a
+  number that's missing.
 - A tie in price goes to `:continuation`, then `:prefix`. So an empty sample gets `:continuation`.
 - An empty list is no bytes. A control byte with no number after it is `:truncated`.
 - A tenth continuation byte above 1 is `:overflow`, so lenient padding stops at ten bytes.
@@ -38,3 +37,12 @@
 - A reader keeps every byte that it hasn't read, with no limit, even after a bad number. So stop
   pushing once a read has failed.
 - `finish` changes nothing, so a reader can still be given more after it.
+- A writer takes numbers singly or in batches of any size, and signed and unsigned ones may be
+  mixed. An empty batch changes nothing.
+- A writer hands out each byte once and in order, and never revises one.
+- A number's bytes are ready as soon as it's given. Under `:grouped`, a group's bytes are ready when
+  its fourth number is given, and not before, so 0 to 3 numbers are held back.
+- Finishing hands out all that hasn't been taken, with any short last group. In every scheme, a
+  program that then writes, takes or finishes again doesn't compile. Nor can a writer be copied.
+- A writer's memory doesn't grow with the stream if its bytes keep being taken. Its time is linear
+  in the count of numbers, however seldom they're taken.
