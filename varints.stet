@@ -8,7 +8,7 @@ pub module
 must only panic explicitly
 must terminate
 
-part writing, decoding, reader, advice, proofs/decoding
+part writing, writer, decoding, reader, advice, proofs/decoding
 
 import ./format { Cursor, Progress }
 import ./schemes/continuation
