@@ -19,3 +19,12 @@ test "a reader that lags behind moves no more bytes than it has read" {
     expect moved <= reader.offset()
   }
 }
+
+test "a writer keeps no bytes that have been taken" {
+  var writer = Writer.new(each(Scheme.all))
+  for batch in List.filled(2_000, u64.max_value()).chunks(7) {
+    writer.write_all(batch)
+    _ = writer.take_bytes()
+    expect writer.ready.is_empty()
+  }
+}

@@ -1,9 +1,10 @@
 // Times each call on ten million numbers of several kinds, and checks that they come back.
 import random
-import varints { Reader, Scheme }
+import varints { Reader, Scheme, Writer }
 
 const count = 10_000_000
 const piece_size = 64 * 1024
+const batch_size = 999
 
 // Does the work three times, and returns the best time for one number, in nanoseconds.
 fn time<E>(work: fn() fails E) -> Text fails E {
@@ -33,6 +34,23 @@ fn read_pieces(scheme: Scheme, bytes: [u8], is_singly: Bool) -> u64 {
 
   reader.finish()
   total
+}
+
+// Gives each batch to a writer, with `write` or with `write_all`, and counts the bytes it hands
+// out.
+fn write_batches(scheme: Scheme, numbers: [u64], is_singly: Bool) -> Int {
+  var writer = Writer.new(scheme), size = 0
+  for batch in numbers.chunks(batch_size) {
+    if is_singly {
+      for n in batch { writer.write(n) }
+    } else {
+      writer.write_all(batch)
+    }
+
+    size += writer.take_bytes().size
+  }
+
+  size + writer.finish().size
 }
 
 fn checksum(numbers: [u64]) -> u64 {
@@ -66,6 +84,10 @@ fn main() {
       Console.print(
         "  {name} encode {encoding}, decode {decoding}, read_into {batches}, next {singly}"
       )
+
+      write_all = time(() => check(write_batches(scheme, numbers, false) == bytes.size))
+      write = time(() => check(write_batches(scheme, numbers, true) == bytes.size))
+      Console.print("  {name} write_all {write_all}, write {write}")
     }
   }
 }
