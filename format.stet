@@ -28,6 +28,24 @@ spec fn spelling_in(scheme: Scheme, numbers: [u64], open_slots: Int) -> List<u8>
   }
 }
 
+// How many of the last numbers in a list of this size are in a group that isn't full.
+pub spec fn held_count(scheme: Scheme, size: Int) -> Int {
+  if scheme == :grouped { size % group_size } else { 0 }
+}
+
+// The part of a list that's been given to a writer, and hasn't been handed out.
+pub spec data Backlog {
+  scheme: Scheme,
+  ready: List<u8>,  // Bytes that no later number can change.
+  held: List<u64>,  // The numbers after those, which are waiting for their group to fill.
+}
+
+pub spec fn Backlog.given(self, numbers: [u64]) -> Backlog {
+  all = @held + numbers
+  end = all.size - held_count(@scheme, all.size)
+  Backlog { ..self, ready: @ready + spelling(@scheme, all[..end]), held: all[end..] }
+}
+
 // A place between two numbers.
 pub spec data Cursor {
   scheme: Scheme,

@@ -10,7 +10,7 @@ must terminate
 
 part writing, writer, decoding, reader, advice, proofs/decoding
 
-import ./format { Cursor, Progress }
+import ./format { Backlog, Cursor, Progress }
 import ./schemes/continuation
 import ./schemes/grouped { group_size }
 import ./schemes/prefix

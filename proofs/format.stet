@@ -75,6 +75,37 @@ proof fn slots_are_spelled(numbers: [u64], open_slots: Int) {
   if count > 0 { slots_are_spelled(numbers[1..], open_slots - 1) }
 }
 
+// Spellings can be joined, unless the first ends in a short group.
+pub proof fn spellings_join(scheme: Scheme, first: [u64], second: [u64]) {
+  require held_count(scheme, first.size) == 0
+  decreases first.size
+
+  claim spelling(scheme, first + second) == spelling(scheme, first) + spelling(scheme, second)
+
+  if first.size > 0 {
+    step = if scheme == :grouped { group_size } else { 1 }
+    if scheme == :grouped {
+      group_is_spelled(first, first[..step])
+      group_is_spelled(first + second, first[..step])
+    }
+
+    prove (first + second)[step..] == first[step..] + second
+    spellings_join(scheme, first[step..], second)
+  }
+}
+
+// Giving two batches is the same as giving one that has the numbers of both.
+pub proof fn batches_join(backlog: Backlog, first: [u64], second: [u64]) {
+  claim backlog.given(first).given(second) == backlog.given(first + second)
+
+  all = backlog.held + first
+  end = all.size - held_count(backlog.scheme, all.size)
+  later = all[end..] + second
+  later_end = later.size - held_count(backlog.scheme, later.size)
+  prove (backlog.held + (first + second))[..end + later_end] == all[..end] + later[..later_end]
+  spellings_join(backlog.scheme, all[..end], later[..later_end])
+}
+
 // More bytes can end a wait, but can't change a number or a refusal.
 pub proof fn more_keeps_next(cursor: Cursor, more: [u8]) {
   require cursor.scan() != :short
