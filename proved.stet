@@ -1,9 +1,9 @@
 // Laws that relate several of the package's calls. Users can't import this file.
-part proofs/pieces
+part proofs/pieces, proofs/batches
 
-import ./format { Progress }
+import ./format { Backlog, Progress }
 import ./varints {
-  Error, Reader, Scheme, Strictness, decode, decode_signed, encode, encode_signed, price,
+  Error, Reader, Scheme, Strictness, Writer, decode, decode_signed, encode, encode_signed, price,
   price_signed, unzigzag, zigzag,
 }
 
@@ -113,6 +113,39 @@ pub proof fn no_scheme_beats_the_advice(other: Scheme, sample: [u64], signed: [I
     <= encode_signed(other, signed).size
 }
 
+// Rule 6. However a writer is fed and emptied, it hands out what `encode` gives for the whole list.
+pub fn batches_change_nothing(scheme: Scheme, calls: [WriterCall]) -> Bool {
+  claim result
+
+  var writer = Writer.new(scheme), given = List<u64>(), sent = List<u8>()
+  write_by(calls, edit writer, edit given, edit sent)
+  spec end = given.size - writer.held_back()
+  proof format.spellings_join(scheme, given[..end], given[end..])
+  prove given[..end] + given[end..] == given
+
+  sent + writer.finish() == encode(scheme, given)
+}
+
+// Rule 7. It also says how many numbers are held back, or a writer could hold back all of them.
+pub fn taken_bytes_can_be_read(scheme: Scheme, calls: [WriterCall]) -> Bool {
+  claim succeeds and result
+
+  var writer = Writer.new(scheme), given = List<u64>(), sent = List<u8>()
+  write_by(calls, edit writer, edit given, edit sent)
+  sent.extend(writer.take_bytes())
+  held = if scheme == :grouped { given.size % 4 } else { 0 }
+  written = given[..given.size - held]
+  proof format.spelling_is_read(format.start(scheme, true, sent).cursor, written)
+  writer.held_back() == held and decode(scheme, sent, :strict) == written
+}
+
 // `push` takes up to this many more bytes of the input.
 pub type Call = push(Size) | read(Read)
 pub type Read = next | next_signed | read_into | read_signed_into
+
+pub type WriterCall =
+  | write(u64)
+  | write_signed(Int)
+  | write_all(List<u64>)
+  | write_all_signed(List<Int>)
+  | take_bytes
