@@ -121,7 +121,6 @@ pub fn batches_change_nothing(scheme: Scheme, calls: [WriterCall]) -> Bool {
   write_by(calls, edit writer, edit given, edit sent)
   spec end = given.size - writer.held_back()
   proof format.spellings_join(scheme, given[..end], given[end..])
-  prove given[..end] + given[end..] == given
 
   sent + writer.finish() == encode(scheme, given)
 }

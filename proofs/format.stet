@@ -89,7 +89,6 @@ pub proof fn spellings_join(scheme: Scheme, first: [u64], second: [u64]) {
       group_is_spelled(first + second, first[..step])
     }
 
-    prove (first + second)[step..] == first[step..] + second
     spellings_join(scheme, first[step..], second)
   }
 }
@@ -102,7 +101,6 @@ pub proof fn batches_join(backlog: Backlog, first: [u64], second: [u64]) {
   end = all.size - held_count(backlog.scheme, all.size)
   later = all[end..] + second
   later_end = later.size - held_count(backlog.scheme, later.size)
-  prove (backlog.held + (first + second))[..end + later_end] == all[..end] + later[..later_end]
   spellings_join(backlog.scheme, all[..end], later[..later_end])
 }
 
