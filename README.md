@@ -1,7 +1,8 @@
 # varints
 
 A Stet package that writes 64-bit integers, signed or unsigned, in as few bytes as their size needs.
-It has three schemes, reads bytes that arrive in any pieces, and says which scheme suits a sample.
+It has three schemes, writes numbers that arrive in any batches, reads bytes that arrive in any
+pieces, and says which scheme suits a sample.
 
 Add it with `stet add PATH_TO_THIS_FOLDER local/varints`, and then:
 
@@ -29,6 +30,32 @@ fn main() {
 
 demo/main.stet is a longer example, with signed numbers and an error.
 
+## Writing in batches
+
+If your numbers come a few at a time, use a `Writer`. Don't encode each batch and join the bytes,
+which goes wrong under the grouped scheme.
+
+```stet
+import local/varints
+
+fn main() {
+  var writer = varints.Writer.new(:grouped), sent = List<u8>()
+  batches: List<List<u64>> = [[1], [2, 300], [4, 5]]
+  for batch in batches {
+    writer.write_all(batch)
+    sent.extend(writer.take_bytes())  // These are final, so they can go to a socket or a file.
+  }
+
+  Console.print("{sent.size} bytes, {writer.held_back()} held back")  // 6 bytes, 1 held back
+  sent.extend(writer.finish())  // Without this, the 5 would be lost.
+  Console.print("{varints.decode(:grouped, sent)}")  // [1, 2, 300, 4, 5]
+}
+```
+
+A number's bytes are ready as soon as it's given, except that the grouped scheme waits for a group's
+fourth number. So always call `finish`, whichever the scheme. It uses the writer up, and a program
+that writes after it doesn't compile. For the same reason, a writer can't be copied.
+
 ## Calls
 
 | Call | What it does |
@@ -36,15 +63,21 @@ demo/main.stet is a longer example, with signed numbers and an error.
 | `encode(scheme, numbers)` | Returns the bytes. |
 | `decode(scheme, bytes)` | Returns the numbers, or fails with an `Error`. |
 | `price(sample)` | Returns `Prices`, which has `bytes(scheme)` and `recommended()`. |
+| `Writer.new(scheme)` | Starts writing. |
+| `writer.write(n)`, `write_all(numbers)` | Add one number, or a batch of any size. |
+| `writer.take_bytes()` | Hands out the bytes that are ready, which may be none. |
+| `writer.held_back()` | Says how many numbers are waiting for their group to fill, from 0 to 3. |
+| `writer.finish()` | Hands out all that hasn't been taken, with any short last group. |
 | `Reader.new(scheme)`, `push(piece)` | Start reading, and add the next piece of the input. |
 | `reader.next()` | Returns `:value(n)` or `:need_more`, or fails with an `Error`. |
 | `reader.read_into(edit list)` | Appends every number that's ready, and is faster than `next`. |
 | `reader.offset()` | Says how many bytes the numbers that were taken have used. |
 | `reader.finish()` | Fails unless the numbers that were taken are the whole input. |
 
-Those are for `u64`. For `Int`, use `encode_signed`, `decode_signed`, `price_signed`, `next_signed`
-and `read_signed_into`. They write 0, -1, 1, -2 as 0, 1, 2, 3, as `zigzag` and `unzigzag` convert
-them. The bytes don't record their scheme or whether they're signed.
+Those are for `u64`. For `Int`, use `encode_signed`, `decode_signed`, `price_signed`,
+`write_signed`, `write_all_signed`, `next_signed` and `read_signed_into`. They write 0, -1, 1, -2 as
+0, 1, 2, 3, as `zigzag` and `unzigzag` convert them, and a writer can be given both kinds. The bytes
+don't record their scheme or whether they're signed.
 
 An `Error` has the bad number's byte `offset` and its `index`, both from 0 in the whole input, and a
 `problem`: `:truncated`, `:padded`, `:overflow` or, from `finish`, `:unread`. Reading is strict
@@ -61,20 +94,20 @@ no error. If you need to notice that, send the count or the size too.
 | `:prefix` | VarU64. A first byte below 248 is the number. 248 to 255 say that 1 to 8 bytes follow, highest first. | 1 to 9 bytes | 128 to 247 |
 | `:grouped` | A control byte has two bits for each of four numbers, lowest first, for 1, 2, 4 or 8 bytes, also lowest first. The last group may be short, and its unused bits are 0. | 1¼ to 8¼ bytes | 16,384 to 65,535 |
 
-To write a long list in batches, give each but the last a multiple of four numbers. The grouped
-scheme can't carry on after a short group, and reading may not notice: the bytes for `[1]` and then
-those for `[2]` are read as `[1, 0, 2]`.
+Finished grouped bytes, from `encode` or from a writer, can't be added to after a short group, and
+reading may not notice: the bytes for `[1]` and then those for `[2]` are read as `[1, 0, 2]`. To
+write a list in batches, give them all to one [`Writer`](#writing-in-batches).
 
 ## Speed
 
 These are nanoseconds for each number, from bench/main.stet, on one core of a Xeon. It uses ten
 million numbers whose widths vary at random from 1 to 32 bits. Pricing all three schemes takes 1.6.
 
-| | `encode` | `decode` | `read_into` | `next` |
-|-|-:|-:|-:|-:|
-| `:continuation` | 5 | 5 | 3.5 | 7 |
-| `:prefix` | 5 | 6.5 | 5.5 | 7.5 |
-| `:grouped` | 4 | 3.5 | 2 | 5 |
+| | `encode` | `write_all` | `decode` | `read_into` | `next` |
+|-|-:|-:|-:|-:|-:|
+| `:continuation` | 5 | 6 | 5 | 3.5 | 7 |
+| `:prefix` | 5 | 6 | 6.5 | 5.5 | 7.5 |
+| `:grouped` | 4 | 4.5 | 3.5 | 2 | 5 |
 
 ## What's proved, and what's tested
 
@@ -95,6 +128,11 @@ Proved for every input, in each scheme, signed or unsigned:
 - In strict reading, the error for bad bytes counts the good numbers before them, and points just
   past their encoding and any control byte that comes next. Strict or lenient, it never points into
   an encoded list that the input starts with, or past the input's end.
+- However the numbers are batched, and whenever the bytes are taken, what a finished writer has
+  handed out is exactly what `encode` gives for the whole list.
+- Once all its ready bytes have been taken, what a writer has handed out reads strictly as all the
+  numbers that it was given, less those held back. Those are just the numbers of a short last group
+  under `:grouped`, and none otherwise, and `held_back` counts them.
 - Each price is the size of what `encode` or `encode_signed` returns, and no scheme writes the
   sample in fewer bytes than the recommended one.
 - Every signed number has its own unsigned one, and converts back exactly.
@@ -107,6 +145,8 @@ Only tested:
 - That the plain statement is the formats described above, and that `zigzag` numbers as protobuf
   does. The tests use published and hand-worked examples, and a separate slow model on extreme,
   generated and damaged input.
-- That reading is strict by default in `Reader.new`, that batches can be joined, how a tie in price
-  is settled, and how an error is worded.
+- That reading is strict by default in `Reader.new`, that encoded lists of a multiple of four
+  numbers can be joined, how a tie in price is settled, and how an error is worded.
 - That a reader's cost is linear when reads lag behind, and that it holds little when they keep up.
+- That a writer keeps no bytes that have been taken, that it stays fast when none are taken, and
+  that a program that writes after `finish` doesn't compile.

@@ -1,8 +1,8 @@
 part of varints
 
-// Returns the one spelling of these numbers that strict reading accepts. To write a long list in
-// batches and join them, give each batch but the last a multiple of four numbers, since the grouped
-// scheme can't carry on after a group that isn't full, and may read wrong numbers with no error.
+// Returns the one spelling of these numbers that strict reading accepts. To write a list in
+// batches, use a `Writer`. Grouped bytes can't be added to after a group that isn't full, and may
+// then be read as wrong numbers with no error.
 pub fn encode(scheme: Scheme, numbers: [u64]) -> List<u8> {
   claim result == format.spelling(scheme, numbers)
   claim never panics
