@@ -1,11 +1,7 @@
 # Notes
 
 ## Open questions about the spec
-- **Should a writer that's never finished be refused?** We let a program drop one, so that it can
-  give up when its socket or file fails. So a program that takes the bytes but forgets `finish`
-  works under the other schemes, and under `:grouped` loses up to three numbers with no error.
-  Declaring the type `must finish` would stop that compiling, but every caller would then have to
-  catch each failure just to finish its writer.
+None.
 
 ## Rules that must always hold
 1. Every integer that I write comes back exactly, including the extremes.
@@ -19,6 +15,11 @@
    is exactly what encoding the whole list at once gives.
 7. The bytes that I've taken so far, once I've taken all that are ready, read strictly as all the
    numbers that I've given, less those held back.
+8. Whatever the bytes, the numbers that I read by gaps never fall.
+9. In each layout, any list that's accepted comes back exactly and has one strict spelling, however
+   I batch the numbers or cut the bytes.
+10. Each price of a layout and a scheme is the number of bytes really written, and no pair writes my
+    sample in fewer than the recommended one.
 
 ## Other rules
 - The formats are LEB128, VarU64, and groups of four whose numbers take 1, 2, 4 or 8 bytes.
@@ -37,12 +38,32 @@
 - A reader keeps every byte that it hasn't read, with no limit, even after a bad number. So stop
   pushing once a read has failed.
 - `finish` changes nothing, so a reader can still be given more after it.
-- A writer takes numbers singly or in batches of any size, and signed and unsigned ones may be
-  mixed. An empty batch changes nothing.
+- A writer takes numbers singly or in batches of any size. An empty batch changes nothing.
+- A `Writer` or a `Reader` is always plain, and may mix signed and unsigned numbers. One that's given
+  a layout is for one kind throughout, even if that layout is plain, and mixing doesn't compile.
 - A writer hands out each byte once and in order, and never revises one.
 - A number's bytes are ready as soon as it's given. Under `:grouped`, a group's bytes are ready when
   its fourth number is given, and not before, so 0 to 3 numbers are held back.
 - Finishing hands out all that hasn't been taken, with any short last group. In every scheme, a
   program that then writes, takes or finishes again doesn't compile. Nor can a writer be copied.
+- A writer may be dropped unfinished, so that a program can give up. What it hadn't handed out is
+  then lost, with no error.
 - A writer's memory doesn't grow with the stream if its bytes keep being taken. Its time is linear
   in the count of numbers, however seldom they're taken.
+- The bytes don't record their layout, and in every layout the first number is written as plain.
+- By differences, each later number is written as a signed one: itself less the one before, brought
+  into the signed 64-bit range by adding or taking away 2^64. So no list is refused, and no sum is
+  an overflow.
+- By gaps, each later number is written as an unsigned one: itself less the one before. Neighbours
+  may be equal, and signed lists are ordered as signed numbers.
+- Writing by gaps refuses a number that's less than the one before, and gives the first such
+  number's index in the whole list, from 0. A writer refuses the whole batch, and carries on as if
+  it had never been offered, so its numbers don't count toward a later index.
+- A gap that would carry a number past the largest of its kind is `:overflow`, strict or lenient, at
+  the gap's own offset and index. It's like any other overflow, so it's reported ahead of any later
+  problem, and `finish` reports it in place of `:unread`. If it's also padded, strict reading says
+  `:padded`.
+- If a sample falls anywhere, gaps has no price and no best scheme, and is never recommended.
+- A tie between layouts goes to plain, then differences, then gaps, whichever schemes they use.
+- `price` and `price_signed` advise on plain alone.
+- The rules for writers and readers, including those on time and memory, hold in every layout.
