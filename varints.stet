@@ -8,19 +8,37 @@ pub module
 must only panic explicitly
 must terminate
 
-part writing, writer, decoding, reader, advice, proofs/decoding
+part writing, writer, decoding, reader, advice, layout_writer, proofs/decoding
 
 import ./format { Backlog, Cursor, Progress }
 import ./schemes/continuation
 import ./schemes/grouped { group_size }
 import ./schemes/prefix
 import ./schemes/words { Scan }
+import ./steps { Chain, Integer }
 
 // The bytes don't say which scheme wrote them, so store its `name` if their reader won't know.
 pub type Scheme =
   | continuation  // LEB128: seven bits in each byte, and a bit that says whether more follow.
   | prefix        // VarU64: the first byte is a number below 248, or says how many bytes follow.
   | grouped       // One control byte says whether each of the next four takes 1, 2, 4 or 8 bytes.
+
+// What's written for each number after the first, which every layout writes whole.
+pub type Layout =
+  | plain        // The number itself.
+  | differences  // The number less the one before, as a signed number that wraps at 64 bits.
+  | gaps         // The number less the one before, as an unsigned number. The list mustn't fall.
+
+// How a list is written. The bytes record neither part.
+pub data Encoding { layout: Layout, scheme: Scheme }
+
+// Writing by gaps met a number that's less than the one before. `index` is its place in the whole
+// list, from 0.
+pub data Fall { index: Int }
+
+Fall is Shown {
+  fn text(self) -> Text { "number {@index} is less than the one before it" }
+}
 
 // Lenient reading also accepts a number that takes more bytes than it needs, as some linkers and
 // protobuf writers leave them. Don't use it on bytes that you hash, sign or compare.

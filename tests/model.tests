@@ -1,6 +1,6 @@
-// A slow, plain version of the three formats. It's written from their descriptions, a byte at a
-// time and in arithmetic that has room to spare, and calls nothing in the package.
-import varints { Error, Problem, Scheme, Strictness }
+// A slow, plain version of the formats and layouts. It's written from their descriptions, a byte at
+// a time and in arithmetic that has room to spare, and calls nothing in the package.
+import varints { Error, Fall, Layout, Problem, Scheme, Strictness }
 
 // The digits of n in a base, lowest first. Zero has one digit.
 fn digits(n: u64, base: u64) -> List<u8> {
@@ -106,4 +106,34 @@ fn value_of(lowest_first: [u8], base: Int) -> u64? {
   var total: i128 = 0
   for digit in reverse lowest_first { total = total * i128(base) + i128(digit) }
   u64.of(total)
+}
+
+const two_to_the_63: i128 = 9_223_372_036_854_775_808
+
+fn number_signed(n: i128) -> u64 {
+  u64(if n >= 0 { 2 * n } else { -2 * n - 1 })
+}
+
+// Adds or takes away 2^64, if that's needed to bring n into the range of one kind of number.
+fn into_range(n: i128, is_signed: Bool) -> i128 {
+  lowest: i128 = if is_signed { -two_to_the_63 } else { 0 }
+  if n < lowest { return n + 2 * two_to_the_63 }
+  if n >= lowest + 2 * two_to_the_63 { n - 2 * two_to_the_63 } else { n }
+}
+
+// The unsigned numbers that a layout has a scheme write.
+pub fn steps(layout: Layout, is_signed: Bool, numbers: [i128]) -> List<u64> fails Fall {
+  var out = List<u64>()
+  for index, n in numbers {
+    if index == 0 or layout == :plain {
+      out.push(if is_signed { number_signed(n) } else { u64(n) })
+    } else if layout == :differences {
+      out.push(number_signed(into_range(n - numbers[index - 1], true)))
+    } else {
+      if n < numbers[index - 1] { fail Fall { index } }
+      out.push(u64(n - numbers[index - 1]))
+    }
+  }
+
+  out
 }

@@ -1,0 +1,55 @@
+// Lets one test of layouts serve both kinds of number. It's outside tests/ because it has to name
+// `Integer`, which users can't.
+import codec
+import ./varints { Encoding, Fall, Layout, Scheme, unzigzag }
+import ./steps { Integer }
+import ./tests/model
+import ./tests/samples { Sample }
+
+pub trait Kind: Integer + Shown {
+  const is_signed: Bool
+  exact(self) -> i128
+  drawn(n: u64) -> Self
+  encode(encoding: Encoding, numbers: [Self]) -> List<u8> fails Fall
+}
+
+u64 is Kind {
+  is_signed = false
+  fn exact(self) -> i128 { i128(self) }
+  fn drawn(n: u64) -> u64 { n }
+  fn encode(encoding: Encoding, numbers: [u64]) -> List<u8> { encoding.encode(numbers) }
+}
+
+Int is Kind {
+  is_signed = true
+  fn exact(self) -> i128 { i128(self) }
+  fn drawn(n: u64) -> Int { unzigzag(n) }
+  fn encode(encoding: Encoding, numbers: [Int]) -> List<u8> { encoding.encode_signed(numbers) }
+}
+
+// The nine pairs, in the order that settles a tie.
+pub fn encodings() -> List<Encoding> {
+  Layout.all.flat_map(layout => Scheme.all.map(scheme => Encoding { layout, scheme }))
+}
+
+pub fn hex(text: Str) -> List<u8> { codec.from_hex(text.replace(" ", "")) else panic("it's hex") }
+
+// A list that was drawn at random nearly always falls, and early.
+pub type Order = as_drawn | sorted | sorted_but_for(u8)
+
+pub fn list_of<T: Kind>(sample: Sample, order: Order) -> List<T> {
+  var numbers = sample.numbers().map(n => T.drawn(n))
+  if order != :as_drawn { numbers.sort() }
+  if order is :sorted_but_for(at) and numbers.size > 0 {
+    numbers.swap(Int(at) % numbers.size, numbers.size - 1)
+  }
+
+  numbers
+}
+
+pub fn model_bytes<T: Kind>(encoding: Encoding, numbers: [T]) -> List<u8> fails Fall {
+  model.encode(
+    encoding.scheme,
+    model.steps(encoding.layout, T.is_signed, numbers.map(n => n.exact())),
+  )
+}
