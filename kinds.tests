@@ -1,7 +1,7 @@
 // Lets one test of layouts serve both kinds of number. It's outside tests/ because it has to name
 // `Integer`, which users can't.
 import codec
-import ./varints { Encoding, Fall, Layout, Scheme, unzigzag }
+import ./varints { Encoding, Error, Fall, Layout, Scheme, Strictness, unzigzag }
 import ./steps { Integer }
 import ./tests/model
 import ./tests/samples { Sample }
@@ -11,6 +11,7 @@ pub trait Kind: Integer + Shown {
   exact(self) -> i128
   drawn(n: u64) -> Self
   encode(encoding: Encoding, numbers: [Self]) -> List<u8> fails Fall
+  decode(encoding: Encoding, bytes: [u8], strictness: Strictness) -> List<Self> fails Error
 }
 
 u64 is Kind {
@@ -18,6 +19,9 @@ u64 is Kind {
   fn exact(self) -> i128 { i128(self) }
   fn drawn(n: u64) -> u64 { n }
   fn encode(encoding: Encoding, numbers: [u64]) -> List<u8> { encoding.encode(numbers) }
+  fn decode(encoding: Encoding, bytes: [u8], strictness: Strictness) -> List<u64> {
+    encoding.decode(bytes, strictness)
+  }
 }
 
 Int is Kind {
@@ -25,6 +29,9 @@ Int is Kind {
   fn exact(self) -> i128 { i128(self) }
   fn drawn(n: u64) -> Int { unzigzag(n) }
   fn encode(encoding: Encoding, numbers: [Int]) -> List<u8> { encoding.encode_signed(numbers) }
+  fn decode(encoding: Encoding, bytes: [u8], strictness: Strictness) -> List<Int> {
+    encoding.decode_signed(bytes, strictness)
+  }
 }
 
 // The nine pairs, in the order that settles a tie.

@@ -8,7 +8,7 @@ pub module
 must only panic explicitly
 must terminate
 
-part writing, writer, decoding, reader, advice, layout_writer, proofs/decoding
+part writing, writer, decoding, reader, advice, layout_writer, layout_reader, proofs/decoding
 
 import ./format { Backlog, Cursor, Progress }
 import ./schemes/continuation
@@ -47,7 +47,7 @@ pub type Strictness = strict | lenient
 pub type Problem =
   | truncated  // The input ends inside the number, or before one that a control byte promised.
   | padded     // The number takes more bytes than it needs.
-  | overflow   // The number runs past 64 bits.
+  | overflow   // The number runs past 64 bits, or is a gap that leads past the largest number.
   | unread     // `Reader.finish` found a whole number that its caller hadn't taken.
 
 // `offset` is where the bad number's own bytes start, after any control byte, and `index` counts

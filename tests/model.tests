@@ -1,6 +1,6 @@
 // A slow, plain version of the formats and layouts. It's written from their descriptions, a byte at
 // a time and in arithmetic that has room to spare, and calls nothing in the package.
-import varints { Error, Fall, Layout, Problem, Scheme, Strictness }
+import varints { Encoding, Error, Fall, Layout, Problem, Scheme, Strictness }
 
 // The digits of n in a base, lowest first. Zero has one digit.
 fn digits(n: u64, base: u64) -> List<u8> {
@@ -43,7 +43,13 @@ pub fn encode(scheme: Scheme, numbers: [u64]) -> List<u8> {
 // The numbers that come before the first error, and that error.
 pub data Outcome { numbers: List<u64>, error: Error? }
 
-pub fn decode(scheme: Scheme, bytes: [u8], strictness: Strictness) -> Outcome {
+// The number at index `too_large` is an overflow, unless its own bytes have a problem.
+pub fn decode(
+  scheme: Scheme,
+  bytes: [u8],
+  strictness: Strictness,
+  too_large: Int? = none,
+) -> Outcome {
   var numbers = List<u64>(), at = 0, codes = List<Int>()
   while at < bytes.size or codes.any(code => code != 0) {
     if scheme == :grouped and codes.is_empty() {
@@ -58,12 +64,13 @@ pub fn decode(scheme: Scheme, bytes: [u8], strictness: Strictness) -> Outcome {
     }
 
     problem: Problem = match found {
-      :number(n, size) if strictness == :lenient or size == shortest_size(scheme, n) => {
+      :number(n, size) if strictness == :strict and size != shortest_size(scheme, n) => :padded
+      :number(_, _) if too_large == numbers.size => :overflow
+      :number(n, size) => {
         numbers.push(n)
         at += size
         continue
       }
-      :number(_, _) => :padded
       :refused(why) => why
     }
 
@@ -136,4 +143,40 @@ pub fn steps(layout: Layout, is_signed: Bool, numbers: [i128]) -> List<u64> fail
   }
 
   out
+}
+
+fn signed_number(step: i128) -> i128 {
+  if step % 2 == 0 { step / 2 } else { -(step + 1) / 2 }
+}
+
+// Like `Outcome`, for either kind of number.
+pub data LayoutOutcome { numbers: List<i128>, error: Error? }
+
+pub fn decode_layout(
+  encoding: Encoding,
+  is_signed: Bool,
+  bytes: [u8],
+  strictness: Strictness,
+) -> LayoutOutcome {
+  written = decode(encoding.scheme, bytes, strictness)
+  var numbers = List<i128>()
+  for index, step in written.numbers.map(n => i128(n)) {
+    if index == 0 or encoding.layout == :plain {
+      numbers.push(if is_signed { signed_number(step) } else { step })
+    } else if encoding.layout == :differences {
+      numbers.push(into_range(numbers[index - 1] + signed_number(step), is_signed))
+    } else {
+      n = numbers[index - 1] + step
+      if n != into_range(n, is_signed) {
+        return LayoutOutcome {
+          numbers,
+          error: decode(encoding.scheme, bytes, strictness, index).error,
+        }
+      }
+
+      numbers.push(n)
+    }
+  }
+
+  LayoutOutcome { numbers, error: written.error }
 }
