@@ -8,7 +8,15 @@ pub module
 must only panic explicitly
 must terminate
 
-part writing, writer, decoding, reader, advice, layout_writer, layout_reader, proofs/decoding
+part writing
+part writer
+part decoding
+part reader
+part advice
+part layout_writer
+part layout_reader
+part layout_advice
+part proofs/decoding
 
 import ./format { Backlog, Cursor, Progress }
 import ./schemes/continuation
