@@ -41,7 +41,8 @@ pub fn LayoutReader.next(edit self) -> Step<T> fails Error {
   :value(n)
 }
 
-// Appends every number that's ready. If it fails, it has appended the numbers before the bad one.
+// Appends every number that's ready, which is faster than calling `next` for each. If it fails, it
+// has appended the numbers before the bad one.
 pub fn LayoutReader.read_into(edit self, edit out: List<T>) fails Error {
   @steps.decoder.read_chain(@steps.buffer, edit @chain, edit out)
 }
@@ -76,10 +77,44 @@ fn Decoder.read_chain<T: Integer>(edit self, bytes: [u8], edit chain: Chain<T>, 
     fails Error {
   require @at <= bytes.size
 
+  // One number goes first, so that reading again after an overflow doesn't go over all the bytes.
+  first = @next_in_chain(bytes, edit chain) else return
+  out.push(first)
+  @try_chain_run(bytes, edit chain, edit out)
   while @next_in_chain(bytes, edit chain) is some(n) {
     decreases bytes.size - @at
     invariant @at <= bytes.size
 
     out.push(n)
   }
+}
+
+// Reads every good step with the schemes' fast loops, and turns them into numbers in place. If a
+// gap overflows, it changes nothing, since only `next_in_chain` can tell where that gap's bytes
+// are.
+fn Decoder.try_chain_run<T: Integer>(
+  edit self,
+  bytes: [u8],
+  edit chain: Chain<T>,
+  edit out: List<T>,
+) {
+  require @at <= bytes.size
+
+  var ahead = copy self, later = copy chain
+  start = out.size
+
+  // It stops before a step that's refused, so the next read reports that.
+  ahead.read_all(bytes, edit out, step => T.from_bits(step)) catch _ {}
+  for at in start..out.size {
+    n = later.number_after(out[at].bits()) else {
+      out.truncate(start)
+      return
+    }
+
+    out[at] = n
+    later.last = n
+  }
+
+  self = ahead
+  chain = later
 }

@@ -7,7 +7,7 @@ pub trait Integer: Plain + Ordered {
   to_unsigned(self) -> u64  // The step for a number that's written whole.
   bits(self) -> u64         // In two's complement, where both kinds add and subtract alike.
   from_unsigned(step: u64) -> Self
-  from_bits(bits: u64) -> Self
+  pure from_bits(bits: u64) -> Self
 }
 
 u64 is Integer {

@@ -1,6 +1,6 @@
 // Times each call on ten million numbers of several kinds, and checks that they come back.
 import random
-import varints { Reader, Scheme, Writer }
+import varints { Encoding, Layout, LayoutReader, Reader, Scheme, Writer }
 
 const count = 10_000_000
 const piece_size = 64 * 1024
@@ -63,6 +63,49 @@ fn check(is_right: Bool) {
   if not is_right { panic("the package gave a wrong answer") }
 }
 
+// Like `read_pieces`, in any layout.
+fn read_layout_pieces(encoding: Encoding, bytes: [u8], is_singly: Bool) -> u64 {
+  var reader = LayoutReader<u64>.new(encoding), batch = List<u64>(), total: u64 = 0
+  for piece in bytes.chunks(piece_size) {
+    reader.push(piece)
+    if is_singly {
+      while reader.next() is :value(n) { total +%= n }
+    } else {
+      batch.clear()
+      reader.read_into(edit batch)
+      total +%= checksum(batch)
+    }
+  }
+
+  reader.finish()
+  total
+}
+
+// Times each pair on timestamps that are up to a second apart, in milliseconds.
+fn time_layouts() {
+  var rng = random.new(1), numbers: List<u64> = [1_800_000_000_000]
+  for i in 1..count { numbers.push(numbers[i - 1] + u64(rng.below(1000))) }
+  (total, prices) = (checksum(numbers), varints.price_layouts(numbers))
+  pricing =
+    time(() => check(varints.price_layouts(numbers[rng.below(2)..]).recommended().layout == :gaps))
+  Console.print("timestamps, in ns for each number: price_layouts {pricing}")
+  for layout in Layout.all {
+    for scheme in Scheme.all {
+      encoding = Encoding { layout, scheme }
+      bytes = encoding.encode(numbers)
+      check(encoding.decode(bytes) == numbers)
+      writing = time(() => check(encoding.encode(numbers).size == prices.bytes(encoding)))
+      decoding = time(() => check(encoding.decode(bytes).size == count))
+      batches = time(() => check(read_layout_pieces(encoding, bytes, false) == total))
+      singly = time(() => check(read_layout_pieces(encoding, bytes, true) == total))
+      name = "{layout.name}, {scheme.name}".pad_end(25)
+      Console.print(
+        "  {name} encode {writing}, decode {decoding}, read_into {batches}, next {singly}"
+      )
+    }
+  }
+}
+
 fn main() {
   var rng = random.new(1)
   for max_bits in [7, 16, 32, 64] {
@@ -90,4 +133,6 @@ fn main() {
       Console.print("  {name} write_all {write_all}, write {write}")
     }
   }
+
+  time_layouts()
 }
