@@ -3,14 +3,38 @@ part of varints
 // Returns the one spelling of these numbers that strict reading accepts. Only gaps can fail. Bytes
 // that were written separately by differences or gaps can't be joined, in any scheme, and would be
 // read as wrong numbers with no error. To write a list in batches, use a `LayoutWriter`.
-pub fn Encoding.encode(self, numbers: [u64]) -> List<u8> fails Fall { @encode_as(numbers) }
+pub fn Encoding.encode(self, numbers: [u64]) -> List<u8> fails Fall {
+  spec start = Chain<u64> { layout: @layout }
+  claim succeeds == start.allows_all(numbers)
+  claim if succeeds { result == format.spelling(@scheme, start.steps(numbers)) }
+  claim if fails fall { start.first_falls_at(numbers, fall.index) }
+  claim never panics except [add_count]
+
+  @encode_as(numbers)
+}
 
 // Like `encode`, for signed numbers.
-pub fn Encoding.encode_signed(self, numbers: [Int]) -> List<u8> fails Fall { @encode_as(numbers) }
+pub fn Encoding.encode_signed(self, numbers: [Int]) -> List<u8> fails Fall {
+  spec start = Chain<Int> { layout: @layout }
+  claim succeeds == start.allows_all(numbers)
+  claim if succeeds { result == format.spelling(@scheme, start.steps(numbers)) }
+  claim if fails fall { start.first_falls_at(numbers, fall.index) }
+  claim never panics except [add_count]
+
+  @encode_as(numbers)
+}
 
 fn Encoding.encode_as<T: Integer>(self, numbers: [T]) -> List<u8> fails Fall {
+  spec start = Chain<T> { layout: @layout }
+  claim succeeds == start.allows_all(numbers)
+  claim if succeeds { result == format.spelling(@scheme, start.steps(numbers)) }
+  claim if fails fall { start.first_falls_at(numbers, fall.index) }
+
   var writer = LayoutWriter<T>.new(self)
   writer.write_all(numbers)
+  spec steps = start.steps(numbers)
+  spec end = steps.size - writer.held_back()
+  proof format.spellings_join(@scheme, steps[..end], steps[end..])
   writer.finish()
 }
 
@@ -22,12 +46,26 @@ pub unique type LayoutWriter<T: Integer> {
   count: Count = 0,  // How many numbers have been accepted.
 }
 
+// What a writer stands for. Each method claims what it does to this.
+internal spec fn LayoutWriter.draft(self) -> Draft<T> {
+  Draft { backlog: @steps.backlog(), chain: @chain, count: @count }
+}
+
 pub fn LayoutWriter.new(encoding: Encoding) -> LayoutWriter<T> {
+  claim result.draft() == layout_format.new_draft<T>(encoding)
+  claim never panics
+
   LayoutWriter { steps: Writer.new(encoding.scheme), chain: Chain { layout: encoding.layout } }
 }
 
 // Adds the next number. If it's refused, nothing changes.
 pub inline fn LayoutWriter.write(edit self, n: T) fails Fall {
+  spec before = (old self).draft()
+  claim succeeds == before.chain.allows_all([n])
+  claim @draft() == if succeeds { before.given([n]) } else { before }
+  claim if fails fall { before.chain.first_falls_at([n], fall.index - before.count) }
+  claim never panics except [add_count]
+
   if @chain.find_fall([n]) is not none { fail Fall { index: @count } }
   @steps.write(@chain.step_to(n))
   @count = add_count(@count, 1)
@@ -35,16 +73,51 @@ pub inline fn LayoutWriter.write(edit self, n: T) fails Fall {
 
 // Adds a batch of any size. If one of its numbers is refused, all are, and nothing changes.
 pub fn LayoutWriter.write_all(edit self, numbers: [T]) fails Fall {
+  spec before = (old self).draft()
+  claim succeeds == before.chain.allows_all(numbers)
+  claim @draft() == if succeeds { before.given(numbers) } else { before }
+  claim if fails fall {
+    before.chain.first_falls_at(numbers, fall.index - before.count)
+  }
+
+  claim never panics except [add_count]
+
   if @chain.find_fall(numbers) is some(at) { fail Fall { index: add_count(@count, at) } }
-  for n in numbers { @steps.write(@chain.step_to(n)) }
+  spec steps = before.chain.steps(numbers)
+  for index, n in numbers {
+    invariant @chain == before.chain.after(numbers, index)
+    invariant @steps.backlog() == before.backlog.given(steps[..index])
+
+    proof format.batches_join(before.backlog, steps[..index], [steps[index]])
+    @steps.write(@chain.step_to(n))
+  }
+
   @count = add_count(@count, numbers.size)
 }
 
 // Hands out the bytes that are ready, which may be none. They're final, and aren't given again.
-pub fn LayoutWriter.take_bytes(edit self) -> List<u8> { @steps.take_bytes() }
+pub fn LayoutWriter.take_bytes(edit self) -> List<u8> {
+  spec before = (old self).draft()
+  claim result == before.backlog.ready
+  claim @draft() == Draft { ..before, backlog: Backlog { ..before.backlog, ready: [] } }
+  claim never panics
+
+  @steps.take_bytes()
+}
 
 // How many numbers have no bytes yet, because their group isn't full.
-pub fn LayoutWriter.held_back(self) -> Int { @steps.held_back() }
+pub fn LayoutWriter.held_back(self) -> Int {
+  claim result == @draft().backlog.held.size
+  claim never panics
+
+  @steps.held_back()
+}
 
 // Hands out all that hasn't been taken, with any short last group, and uses the writer up.
-pub fn LayoutWriter.finish(take self) -> List<u8> { (take @steps).finish() }
+pub fn LayoutWriter.finish(take self) -> List<u8> {
+  spec before = (old self).draft().backlog
+  claim result == before.ready + format.spelling(before.scheme, before.held)
+  claim never panics
+
+  (take @steps).finish()
+}

@@ -1,10 +1,12 @@
 // Laws that relate several of the package's calls. Users can't import this file.
-part proofs/pieces, proofs/batches
+part proofs/pieces, proofs/batches, proofs/layout_batches
 
 import ./format { Backlog, Progress }
+import ./layout_format { Draft }
+import ./steps { Chain, Integer }
 import ./varints {
-  Error, Reader, Scheme, Strictness, Writer, decode, decode_signed, encode, encode_signed, price,
-  price_signed, unzigzag, zigzag,
+  Encoding, Fall, LayoutWriter, Error, Reader, Scheme, Strictness, Writer, decode, decode_signed,
+  encode, encode_signed, price, price_signed, unzigzag, zigzag,
 }
 
 // Rule 1 of NOTES.md. A law that returns a Bool makes the real calls, and is proved to be true.
@@ -138,6 +140,54 @@ pub fn taken_bytes_can_be_read(scheme: Scheme, calls: [WriterCall]) -> Bool {
   writer.held_back() == held and decode(scheme, sent, :strict) == written
 }
 
+// Rule 9, for a writer. However it's fed and emptied, and whatever it refuses along the way, it
+// hands out what `encode` gives for the numbers that it accepted.
+pub fn batches_change_nothing_in_any_layout(
+  encoding: Encoding,
+  calls: [LayoutWriterCall<u64>],
+  signed_calls: [LayoutWriterCall<Int>],
+) -> Bool {
+  claim succeeds and result
+
+  var given = List<u64>(), signed = List<Int>()
+  write_layout_by(calls, encoding, edit given) == encoding.encode(given)
+    and write_layout_by(signed_calls, encoding, edit signed) == encoding.encode_signed(signed)
+}
+
+// Only gaps refuses a list, and only one that falls. The error says where it first does.
+pub fn only_a_fall_is_refused(encoding: Encoding, numbers: [u64]) -> Bool {
+  claim result
+
+  _ = encoding.encode(numbers) catch Fall { index } {
+    return encoding.layout == :gaps
+      and numbers[..index].is_sorted()
+      and numbers[index] < numbers[index - 1]
+  }
+
+  encoding.layout != :gaps or numbers.is_sorted()
+}
+
+pub fn only_a_signed_fall_is_refused(encoding: Encoding, numbers: [Int]) -> Bool {
+  claim result
+
+  _ = encoding.encode_signed(numbers) catch Fall { index } {
+    return encoding.layout == :gaps
+      and numbers[..index].is_sorted()
+      and numbers[index] < numbers[index - 1]
+  }
+
+  encoding.layout != :gaps or numbers.is_sorted()
+}
+
+pub proof fn the_plain_layout_is_unchanged(scheme: Scheme, numbers: [u64], signed: [Int]) {
+  spec plain = Encoding { layout: :plain, scheme }
+  claim plain.encode(numbers) == encode(scheme, numbers)
+  claim plain.encode_signed(signed) == encode_signed(scheme, signed)
+
+  prove Chain<u64> { layout: :plain }.steps(numbers) == numbers
+  prove Chain<Int> { layout: :plain }.steps(signed) == signed.map(zigzag)
+}
+
 // `push` takes up to this many more bytes of the input.
 pub type Call = push(Size) | read(Read)
 pub type Read = next | next_signed | read_into | read_signed_into
@@ -148,3 +198,5 @@ pub type WriterCall =
   | write_all(List<u64>)
   | write_all_signed(List<Int>)
   | take_bytes
+
+pub type LayoutWriterCall<T> = write(T) | write_all(List<T>) | take_bytes

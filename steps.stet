@@ -8,6 +8,7 @@ pub trait Integer: Plain + Ordered {
   bits(self) -> u64         // In two's complement, where both kinds add and subtract alike.
   from_unsigned(step: u64) -> Self
   pure from_bits(bits: u64) -> Self
+  spec value(self) -> Int  // For arithmetic that never wraps.
 }
 
 u64 is Integer {
@@ -15,6 +16,7 @@ u64 is Integer {
   fn bits(self) -> u64 { self }
   fn from_unsigned(step: u64) -> u64 { step }
   fn from_bits(bits: u64) -> u64 { bits }
+  spec fn value(self) -> Int { Int(self) }
 }
 
 Int is Integer {
@@ -22,16 +24,69 @@ Int is Integer {
   fn bits(self) -> u64 { u64.wrap(self) }
   fn from_unsigned(step: u64) -> Int { unzigzag(step) }
   fn from_bits(bits: u64) -> Int { Int.wrap(bits) }
+  spec fn value(self) -> Int { self }
 }
 
 // All that the next step depends on. `last` is none at the start of a list.
 pub data Chain<T: Integer> { layout: Layout, last: T? = none }
 
+// The layouts, in plain terms: whether n may come next, and the step that's written for it.
+pub spec fn Chain.allows(self, n: T) -> Bool {
+  last = @last else return true
+  @layout != :gaps or n.value() >= last.value()
+}
+
+pub spec fn Chain.step(self, n: T) -> u64 {
+  last = @last else return n.to_unsigned()
+  change = n.value() - last.value()
+  match @layout {
+    :plain => n.to_unsigned()
+    :differences => zigzag(
+      if change < -(1 << 63) {
+        change + (1 << 64)
+      } else if change >= 1 << 63 {
+        change - (1 << 64)
+      } else {
+        change
+      }
+    )
+    :gaps => u64(change.abs())
+  }
+}
+
+// The chain once the first `count` of these numbers have come.
+pub spec fn Chain.after(self, numbers: [T], count: Int) -> Chain<T> {
+  if 0 < count <= numbers.size { Chain { ..self, last: numbers[count - 1] } } else { self }
+}
+
+pub spec fn Chain.allows_all(self, numbers: [T]) -> Bool {
+  every i in 0..numbers.size { @after(numbers, i).allows(numbers[i]) }
+}
+
+pub spec fn Chain.first_falls_at(self, numbers: [T], at: Int) -> Bool {
+  0 <= at < numbers.size
+    and @allows_all(numbers[..at])
+    and not @after(numbers, at).allows(numbers[at])
+}
+
+pub spec fn Chain.steps(self, numbers: [T]) -> List<u64> {
+  claim result.size == numbers.size
+  claim every i in 0..numbers.size { result[i] == @after(numbers, i).step(numbers[i]) }
+
+  range_list(0, numbers.size)
+    .map(i => if 0 <= i < numbers.size { @after(numbers, i).step(numbers[i]) } else { 0 })
+}
+
 // Returns where the first number is that the layout refuses, if these come next.
 pub inline fn Chain.find_fall(self, numbers: [T]) -> Size? {
+  claim (result is none) == @allows_all(numbers)
+  claim if result is some(at) { @first_falls_at(numbers, at) }
+
   if @layout != :gaps { return none }
   var last = @last
   for index, n in numbers {
+    invariant last == @after(numbers, index).last and @allows_all(numbers[..index])
+
     if last is some(before) and n < before { return index }
     last = n
   }
@@ -41,6 +96,9 @@ pub inline fn Chain.find_fall(self, numbers: [T]) -> Size? {
 
 // Moves on to a number that isn't refused, and returns its step.
 pub inline fn Chain.step_to(edit self, n: T) -> u64 {
+  claim if (old self).allows(n) { result == (old self).step(n) }
+  claim self == Chain { ..old self, last: n }
+
   last = replace(edit @last, n) else return n.to_unsigned()
   match @layout {
     :plain => n.to_unsigned()

@@ -19,6 +19,7 @@ part layout_advice
 part proofs/decoding
 
 import ./format { Backlog, Cursor, Progress }
+import ./layout_format { Draft }
 import ./schemes/continuation
 import ./schemes/grouped { group_size }
 import ./schemes/prefix

@@ -1,0 +1,41 @@
+part of proved
+
+// Makes the calls on a new writer, and finishes it. It records the numbers that are accepted, and
+// returns all the bytes that come out.
+fn write_layout_by<T: Integer>(
+  calls: [LayoutWriterCall<T>],
+  encoding: Encoding,
+  edit given: List<T>,
+) -> List<u8> {
+  require given.is_empty()
+
+  spec start = layout_format.new_draft<T>(encoding)
+  claim start.chain.allows_all(given)
+  claim result == format.spelling(encoding.scheme, start.chain.steps(given))
+
+  var writer = LayoutWriter<T>.new(encoding), sent = List<u8>()
+  for call in calls {
+    invariant start.chain.allows_all(given)
+    invariant Draft { ..writer.draft(), backlog: untaken(writer.draft().backlog, sent) }
+      == start.given(given)
+
+    match call {
+      :write(n) => {
+        proof layout_format.batches_join(start, given, [n])
+        writer.write(n) catch _ { continue }
+        given.push(n)
+      }
+      :write_all(batch) => {
+        proof layout_format.batches_join(start, given, batch)
+        writer.write_all(batch) catch _ { continue }
+        given.extend(batch)
+      }
+      :take_bytes => sent.extend(writer.take_bytes())
+    }
+  }
+
+  spec steps = start.chain.steps(given)
+  spec end = steps.size - writer.held_back()
+  proof format.spellings_join(encoding.scheme, steps[..end], steps[end..])
+  sent + writer.finish()
+}
