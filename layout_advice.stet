@@ -4,14 +4,42 @@ part of varints
 // sample falls anywhere.
 pub data LayoutPrices { plain: Prices, differences: Prices, gaps: Prices? }
 
+// Whether these are the sizes of a sample's spellings, in just the layouts that allow it.
+internal spec fn LayoutPrices.are_for<T: Integer>(self, sample: [T]) -> Bool {
+  gaps = Chain<T> { layout: :gaps }
+  @plain.are_for(Chain<T> { layout: :plain }.steps(sample))
+    and @differences.are_for(Chain<T> { layout: :differences }.steps(sample))
+    and if @gaps is some(prices) {
+      gaps.allows_all(sample) and prices.are_for(gaps.steps(sample))
+    } else {
+      not gaps.allows_all(sample)
+    }
+}
+
+spec fn Prices.are_for(self, steps: [u64]) -> Bool {
+  every scheme: Scheme { @bytes(scheme) == format.spelling(scheme, steps).size }
+}
+
 // Prices all nine pairs, without writing anything. Each price is the size of what `Encoding.encode`
 // returns.
-pub fn price_layouts(sample: [u64]) -> LayoutPrices { price_layouts_as(sample) }
+pub fn price_layouts(sample: [u64]) -> LayoutPrices {
+  claim result.are_for(sample)
+  claim never panics
+
+  price_layouts_as(sample)
+}
 
 // Like `price_layouts`, for what `Encoding.encode_signed` returns.
-pub fn price_layouts_signed(sample: [Int]) -> LayoutPrices { price_layouts_as(sample) }
+pub fn price_layouts_signed(sample: [Int]) -> LayoutPrices {
+  claim result.are_for(sample)
+  claim never panics
+
+  price_layouts_as(sample)
+}
 
 fn price_layouts_as<T: Integer>(sample: [T]) -> LayoutPrices {
+  claim result.are_for(sample)
+
   is_refused = Chain<T> { layout: :gaps }.find_fall(sample) is not none
   LayoutPrices {
     plain: price_steps(:plain, sample),
@@ -21,15 +49,27 @@ fn price_layouts_as<T: Integer>(sample: [T]) -> LayoutPrices {
 }
 
 inline fn price_steps<T: Integer>(layout: Layout, sample: [T]) -> Prices {
+  spec start = Chain<T> { layout }
+  spec steps = start.steps(sample)
+  claim if start.allows_all(sample) { result.are_for(steps) }
+
   var chain = Chain<T> { layout }
   var prices = Prices { continuation: 0, prefix: 0, grouped: sample.size.ceil_div(group_size) }
-  for n in sample {
+  for index, n in sample {
+    invariant chain == start.after(sample, index)
+    invariant if start.allows_all(sample) {
+      prices.continuation == steps[..index].sum(continuation.size_of)
+        and prices.prefix == steps[..index].sum(prefix.size_of)
+        and prices.grouped == sample.size.ceil_div(group_size) + steps[..index].sum(grouped.size_of)
+    }
+
     step = chain.step_to(n)
     prices.continuation += continuation.size_of(step)
     prices.prefix += prefix.size_of(step)
     prices.grouped += grouped.size_of(step)
   }
 
+  proof format.sizes_add_up(steps)
   prices
 }
 
@@ -49,6 +89,11 @@ pub fn LayoutPrices.bytes(self, encoding: Encoding) -> Int? {
 // The pair that takes the fewest bytes. A tie goes to plain, and then to differences, since it
 // takes any list. Within a layout, it's settled as `Prices.recommended` settles it.
 pub fn LayoutPrices.recommended(self) -> Encoding {
+  claim @bytes(result) is not none
+  claim every other: Encoding {
+    if @bytes(other) is some(size) { @bytes(result) is some(best) and best <= size }
+  }
+
   if @gaps is some(gaps) and gaps.fewest() < min(@plain.fewest(), @differences.fewest()) {
     Encoding { layout: :gaps, scheme: gaps.recommended() }
   } else if @differences.fewest() < @plain.fewest() {

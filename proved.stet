@@ -5,8 +5,9 @@ import ./format { Backlog, Progress }
 import ./layout_format { Draft }
 import ./steps { Chain, Integer }
 import ./varints {
-  Encoding, Fall, LayoutWriter, Error, Reader, Scheme, Strictness, Writer, decode, decode_signed,
-  encode, encode_signed, price, price_signed, unzigzag, zigzag,
+  price_layouts, price_layouts_signed, Encoding, Fall, LayoutWriter, Error, Reader, Scheme,
+  Strictness, Writer, decode, decode_signed, encode, encode_signed, price, price_signed, unzigzag,
+  zigzag,
 }
 
 // Rule 1 of NOTES.md. A law that returns a Bool makes the real calls, and is proved to be true.
@@ -186,6 +187,34 @@ pub proof fn the_plain_layout_is_unchanged(scheme: Scheme, numbers: [u64], signe
 
   prove Chain<u64> { layout: :plain }.steps(numbers) == numbers
   prove Chain<Int> { layout: :plain }.steps(signed) == signed.map(zigzag)
+}
+
+// Rule 10. A pair has a price just when it writes the sample, and that's the size of what it
+// writes.
+pub fn layout_prices_are_exact(encoding: Encoding, sample: [u64], signed: [Int]) -> Bool {
+  claim result
+
+  size: Int? = encoding.encode(sample).size catch _ { none }
+  signed_size: Int? = encoding.encode_signed(signed).size catch _ { none }
+  price_layouts(sample).bytes(encoding) == size
+    and price_layouts_signed(signed).bytes(encoding) == signed_size
+}
+
+// The recommended pair never refuses its sample, and no other writes it in fewer bytes.
+pub fn no_pair_beats_the_advice(other: Encoding, sample: [u64]) -> Bool {
+  claim succeeds and result
+
+  best = price_layouts(sample).recommended().encode(sample)
+  bytes = other.encode(sample) catch _ { return true }
+  best.size <= bytes.size
+}
+
+pub fn no_pair_beats_the_signed_advice(other: Encoding, sample: [Int]) -> Bool {
+  claim succeeds and result
+
+  best = price_layouts_signed(sample).recommended().encode_signed(sample)
+  bytes = other.encode_signed(sample) catch _ { return true }
+  best.size <= bytes.size
 }
 
 // `push` takes up to this many more bytes of the input.

@@ -156,3 +156,25 @@ pub proof fn reading_stops_after_spelling(cursor: Cursor) {
     reading_stops_after_spelling(cursor.next())
   }
 }
+
+// A spelling's size is the sum of its numbers' sizes, and any control bytes.
+pub proof fn sizes_add_up(numbers: [u64]) {
+  claim spelling(:continuation, numbers).size == numbers.sum(continuation.size_of)
+  claim spelling(:prefix, numbers).size == numbers.sum(prefix.size_of)
+  claim spelling(:grouped, numbers).size
+    == numbers.size.ceil_div(group_size) + numbers.sum(grouped.size_of)
+
+  sizes_add_up_in(numbers, 0)
+}
+
+proof fn sizes_add_up_in(numbers: [u64], open_slots: Int) {
+  require 0 <= open_slots < group_size
+  decreases numbers.size
+
+  claim spelling(:continuation, numbers).size == numbers.sum(continuation.size_of)
+  claim spelling(:prefix, numbers).size == numbers.sum(prefix.size_of)
+  claim spelling_in(:grouped, numbers, open_slots).size
+    == (numbers.size + 3 - open_slots) / group_size + numbers.sum(grouped.size_of)
+
+  if numbers.size > 0 { sizes_add_up_in(numbers[1..], (open_slots + 3) % group_size) }
+}
