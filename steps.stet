@@ -2,13 +2,29 @@
 // writes for it, and turns the steps back into numbers.
 import ./varints { Layout, unzigzag, zigzag }
 
-// The two kinds of number, u64 and Int. Users can't name this, so there are no others.
+// The two kinds of number, u64 and Int. Users can't name this, so there are no others. Its claims
+// are all that the proofs need to know of a kind.
 pub trait Integer: Plain + Ordered {
-  to_unsigned(self) -> u64  // The step for a number that's written whole.
-  bits(self) -> u64         // In two's complement, where both kinds add and subtract alike.
+  spec largest() -> Int
+
+  // For arithmetic that never wraps.
+  spec value(self) -> Int
+    claim Self.largest() - (1 << 64) < result <= Self.largest()
+
+  // The step for a number that's written whole.
+  to_unsigned(self) -> u64
+
   from_unsigned(step: u64) -> Self
+    claim every n: Self { (result == n) == (n.to_unsigned() == step) }
+
+  // In two's complement, where both kinds add and subtract alike.
+  bits(self) -> u64
+    claim result == @value().floor_mod(1 << 64)
+    claim every other: Self { (self < other) == (@value() < other.value()) }
+    claim every other: Self { (self == other) == (@value() == other.value()) }
+
   pure from_bits(bits: u64) -> Self
-  spec value(self) -> Int  // For arithmetic that never wraps.
+    claim result.bits() == bits
 }
 
 u64 is Integer {
@@ -17,6 +33,7 @@ u64 is Integer {
   fn from_unsigned(step: u64) -> u64 { step }
   fn from_bits(bits: u64) -> u64 { bits }
   spec fn value(self) -> Int { Int(self) }
+  spec fn largest() -> Int { (1 << 64) - 1 }
 }
 
 Int is Integer {
@@ -25,6 +42,7 @@ Int is Integer {
   fn from_unsigned(step: u64) -> Int { unzigzag(step) }
   fn from_bits(bits: u64) -> Int { Int.wrap(bits) }
   spec fn value(self) -> Int { self }
+  spec fn largest() -> Int { (1 << 63) - 1 }
 }
 
 // All that the next step depends on. `last` is none at the start of a list.
@@ -109,6 +127,11 @@ pub inline fn Chain.step_to(edit self, n: T) -> u64 {
 
 // Returns the number that a step leads to, or none for a gap that goes past the largest number.
 pub inline fn Chain.number_after(self, step: u64) -> T? {
+  // It's the one number that would be written as this step.
+  claim every n: T { (result == n) == (@allows(n) and @step(n) == step) }
+  claim (result is none)
+    == (@layout == :gaps and @last is some(before) and before.value() + step > T.largest())
+
   last = @last else return T.from_unsigned(step)
   match @layout {
     :plain => T.from_unsigned(step)

@@ -19,7 +19,7 @@ part layout_advice
 part proofs/decoding
 
 import ./format { Backlog, Cursor, Progress }
-import ./layout_format { Draft }
+import ./layout_format { Draft, Reading }
 import ./schemes/continuation
 import ./schemes/grouped { group_size }
 import ./schemes/prefix
