@@ -1,13 +1,13 @@
 // Laws that relate several of the package's calls. Users can't import this file.
-part proofs/pieces, proofs/batches, proofs/layout_batches
+part proofs/pieces, proofs/batches, proofs/layout_batches, proofs/layout_pieces
 
 import ./format { Backlog, Progress }
-import ./layout_format { Draft }
+import ./layout_format { Draft, Reading }
 import ./steps { Chain, Integer }
 import ./varints {
-  price_layouts, price_layouts_signed, Encoding, Fall, LayoutWriter, Error, Reader, Scheme,
-  Strictness, Writer, decode, decode_signed, encode, encode_signed, price, price_signed, unzigzag,
-  zigzag,
+  price_layouts, price_layouts_signed, Encoding, Fall, LayoutReader, LayoutWriter, Error, Reader,
+  Scheme, Strictness, Writer, decode, decode_signed, encode, encode_signed, price, price_signed,
+  unzigzag, zigzag,
 }
 
 // Rule 1 of NOTES.md. A law that returns a Bool makes the real calls, and is proved to be true.
@@ -141,6 +141,125 @@ pub fn taken_bytes_can_be_read(scheme: Scheme, calls: [WriterCall]) -> Bool {
   writer.held_back() == held and decode(scheme, sent, :strict) == written
 }
 
+// Rule 8. It covers the numbers that come before an error, and any reads that come after one.
+pub fn gaps_never_fall(
+  scheme: Scheme,
+  strictness: Strictness,
+  bytes: [u8],
+  calls: [LayoutCall],
+) -> Bool {
+  claim result
+
+  var taken = List<u64>()
+  gaps = Encoding { layout: :gaps, scheme }
+  proof layout_format.only_steps_are_read(
+    layout_format.start<u64>(gaps, strictness == :strict, bytes)
+  )
+  read_layout_by(calls, gaps, strictness, bytes, edit taken) catch _ {}
+  whole = gaps.decode(bytes, strictness) catch _ { [] }
+  taken.is_sorted() and whole.is_sorted()
+}
+
+pub fn signed_gaps_never_fall(
+  scheme: Scheme,
+  strictness: Strictness,
+  bytes: [u8],
+  calls: [LayoutCall],
+) -> Bool {
+  claim result
+
+  var taken = List<Int>()
+  gaps = Encoding { layout: :gaps, scheme }
+  proof layout_format.only_steps_are_read(
+    layout_format.start<Int>(gaps, strictness == :strict, bytes)
+  )
+  read_layout_by(calls, gaps, strictness, bytes, edit taken) catch _ {}
+  whole = gaps.decode_signed(bytes, strictness) catch _ { [] }
+  taken.is_sorted() and whole.is_sorted()
+}
+
+// Rule 9, for whole lists.
+pub fn every_accepted_list_comes_back(
+  encoding: Encoding,
+  numbers: [u64],
+  strictness: Strictness,
+) -> Bool {
+  claim succeeds and result
+
+  bytes = encoding.encode(numbers) catch _ { return true }
+  proof layout_format.spelling_is_read(encoding, strictness == :strict, bytes, numbers)
+  encoding.decode(bytes, strictness) == numbers
+}
+
+pub fn every_accepted_signed_list_comes_back(
+  encoding: Encoding,
+  numbers: [Int],
+  strictness: Strictness,
+) -> Bool {
+  claim succeeds and result
+
+  bytes = encoding.encode_signed(numbers) catch _ { return true }
+  proof layout_format.spelling_is_read(encoding, strictness == :strict, bytes, numbers)
+  encoding.decode_signed(bytes, strictness) == numbers
+}
+
+pub fn a_list_has_one_spelling_in_any_layout(encoding: Encoding, bytes: [u8]) -> Bool {
+  claim succeeds and result
+
+  numbers = encoding.decode(bytes, :strict) catch _ { return true }
+  spec start = layout_format.start<u64>(encoding, true, bytes)
+  proof layout_format.only_steps_are_read(start)
+  proof format.only_spelling_is_read(start.progress.cursor)
+  encoding.encode(numbers) == bytes
+}
+
+pub fn a_signed_list_has_one_spelling_in_any_layout(encoding: Encoding, bytes: [u8]) -> Bool {
+  claim succeeds and result
+
+  numbers = encoding.decode_signed(bytes, :strict) catch _ { return true }
+  spec start = layout_format.start<Int>(encoding, true, bytes)
+  proof layout_format.only_steps_are_read(start)
+  proof format.only_spelling_is_read(start.progress.cursor)
+  encoding.encode_signed(numbers) == bytes
+}
+
+// Rule 9, for a reader. However it's fed and read, it ends as `decode` does on the whole input.
+pub fn pieces_change_nothing_in_any_layout(
+  encoding: Encoding,
+  strictness: Strictness,
+  bytes: [u8],
+  calls: [LayoutCall],
+) -> Bool {
+  claim result
+
+  var taken = List<u64>()
+  read_layout_by(calls, encoding, strictness, bytes, edit taken) catch error {
+    _ = encoding.decode(bytes, strictness) catch whole_error { return error == whole_error }
+    return false
+  }
+
+  numbers = encoding.decode(bytes, strictness) catch _ { return false }
+  taken == numbers
+}
+
+pub fn signed_pieces_change_nothing_in_any_layout(
+  encoding: Encoding,
+  strictness: Strictness,
+  bytes: [u8],
+  calls: [LayoutCall],
+) -> Bool {
+  claim result
+
+  var taken = List<Int>()
+  read_layout_by(calls, encoding, strictness, bytes, edit taken) catch error {
+    _ = encoding.decode_signed(bytes, strictness) catch whole_error { return error == whole_error }
+    return false
+  }
+
+  numbers = encoding.decode_signed(bytes, strictness) catch _ { return false }
+  taken == numbers
+}
+
 // Rule 9, for a writer. However it's fed and emptied, and whatever it refuses along the way, it
 // hands out what `encode` gives for the numbers that it accepted.
 pub fn batches_change_nothing_in_any_layout(
@@ -229,3 +348,7 @@ pub type WriterCall =
   | take_bytes
 
 pub type LayoutWriterCall<T> = write(T) | write_all(List<T>) | take_bytes
+
+pub type LayoutCall = push(Size) | read(LayoutRead, OnError)
+pub type LayoutRead = next | read_into
+pub type OnError = stop | carry_on

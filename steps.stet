@@ -1,5 +1,7 @@
 // A layout turns each number of a list into a step, which is the unsigned number that a scheme
 // writes for it, and turns the steps back into numbers.
+part proofs/steps
+
 import ./varints { Layout, unzigzag, zigzag }
 
 // The two kinds of number, u64 and Int. Users can't name this, so there are no others. Its claims
@@ -59,17 +61,13 @@ pub spec fn Chain.step(self, n: T) -> u64 {
   change = n.value() - last.value()
   match @layout {
     :plain => n.to_unsigned()
-    :differences => zigzag(
-      if change < -(1 << 63) {
-        change + (1 << 64)
-      } else if change >= 1 << 63 {
-        change - (1 << 64)
-      } else {
-        change
-      }
-    )
+    :differences => zigzag(into_signed_range(change))
     :gaps => u64(change.abs())
   }
+}
+
+spec fn into_signed_range(n: Int) -> Int {
+  if n < -(1 << 63) { n + (1 << 64) } else if n >= 1 << 63 { n - (1 << 64) } else { n }
 }
 
 // The chain once the first `count` of these numbers have come.
@@ -135,7 +133,10 @@ pub inline fn Chain.number_after(self, step: u64) -> T? {
   last = @last else return T.from_unsigned(step)
   match @layout {
     :plain => T.from_unsigned(step)
-    :differences => T.from_bits(last.bits() +% unzigzag(step).bits())
+    :differences => {
+      proof one_number_has_difference(last, step)
+      T.from_bits(last.bits() +% unzigzag(step).bits())
+    }
     :gaps => {
       // A gap is less than 2^64, so a sum that wraps ends up below where it started.
       n = T.from_bits(last.bits() +% step)

@@ -1,5 +1,18 @@
 part of layout_format
 
+// A list's steps are those of its first part, and then those of the rest.
+proof fn steps_join<T: Integer>(chain: Chain<T>, first: [T], second: [T]) {
+  require chain.allows_all(first)
+
+  spec later = chain.after(first, first.size)
+  claim chain.steps(first + second) == chain.steps(first) + later.steps(second)
+  claim chain.allows_all(first + second) == later.allows_all(second)
+
+  prove every i in 0..second.size {
+    later.after(second, i) == chain.after(first + second, first.size + i)
+  }
+}
+
 // Giving two batches is the same as giving one that has the numbers of both.
 pub proof fn batches_join<T: Integer>(draft: Draft<T>, first: [T], second: [T]) {
   require draft.chain.allows_all(first)
@@ -8,11 +21,7 @@ pub proof fn batches_join<T: Integer>(draft: Draft<T>, first: [T], second: [T]) 
   claim later.given(second) == draft.given(first + second)
   claim later.chain.allows_all(second) == draft.chain.allows_all(first + second)
 
-  prove every i in 0..second.size {
-    later.chain.after(second, i) == draft.chain.after(first + second, first.size + i)
-  }
-
-  prove draft.chain.steps(first + second) == draft.chain.steps(first) + later.chain.steps(second)
+  steps_join(draft.chain, first, second)
   format.batches_join(draft.backlog, draft.chain.steps(first), later.chain.steps(second))
 }
 
@@ -39,5 +48,67 @@ pub proof fn steps_are_read<T: Integer>(here: Reading<T>, numbers: [T]) {
     }
 
     steps_are_read(here.next(), numbers[1..])
+  }
+}
+
+// A list's spelling is read as that list, with nothing left over.
+pub proof fn spelling_is_read<T: Integer>(
+  encoding: Encoding,
+  is_strict: Bool,
+  bytes: [u8],
+  numbers: [T],
+) {
+  spec here = start<T>(encoding, is_strict, bytes)
+
+  require here.chain.allows_all(numbers)
+  require bytes == format.spelling(encoding.scheme, here.chain.steps(numbers))
+
+  claim here.numbers() == numbers and here.last().problem() is none
+
+  format.spelling_is_read(here.progress.cursor, here.chain.steps(numbers))
+  steps_are_read(here, numbers)
+}
+
+// What's read is a list that the layout allows. Unless there's a problem, it has used every step.
+pub proof fn only_steps_are_read<T: Integer>(here: Reading<T>) {
+  decreases here.progress.cursor.rest.size
+
+  spec cursor = here.progress.cursor
+  claim here.chain.allows_all(here.numbers())
+  claim if here.last().problem() is none {
+    cursor.last().problem() is none and here.chain.steps(here.numbers()) == cursor.numbers()
+  }
+
+  if here.number() is some(n) {
+    later = here.next()
+    only_steps_are_read(later)
+    prove here.chain.allows(n)
+      and cursor.numbers() == [here.chain.step(n)] + later.progress.cursor.numbers()
+    steps_join(here.chain, [n], later.numbers())
+  }
+}
+
+// More bytes can end a wait, but can't change a number or a refusal.
+pub proof fn more_keeps_next<T: Integer>(here: Reading<T>, more: [u8]) {
+  require here.progress.cursor.scan() != :short
+
+  claim here.pushed(more).number() == here.number()
+    and here.pushed(more).problem() == here.problem()
+  claim here.pushed(more).next() == here.next().pushed(more)
+  claim here.pushed(more).progress.cursor.opened() == here.progress.cursor.opened().pushed(more)
+
+  format.more_keeps_next(here.progress.cursor, more)
+}
+
+// So reading can stop where the bytes do, and go on from there when there are more.
+pub proof fn more_keeps_numbers<T: Integer>(here: Reading<T>, more: [u8]) {
+  decreases here.progress.cursor.rest.size
+
+  claim here.pushed(more).numbers() == here.numbers() + here.last().pushed(more).numbers()
+  claim here.pushed(more).last() == here.last().pushed(more).last()
+
+  if here.number() is not none {
+    more_keeps_next(here, more)
+    more_keeps_numbers(here.next(), more)
   }
 }
