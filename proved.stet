@@ -274,6 +274,35 @@ pub fn batches_change_nothing_in_any_layout(
     and write_layout_by(signed_calls, encoding, edit signed) == encoding.encode_signed(signed)
 }
 
+// Rule 7, in any layout.
+pub fn taken_bytes_can_be_read_in_any_layout(
+  encoding: Encoding,
+  calls: [LayoutWriterCall<u64>],
+) -> Bool {
+  claim succeeds and result
+
+  var given = List<u64>(), sent = List<u8>()
+  held = take_layout_by(calls, encoding, edit given, edit sent)
+  written = given[..given.size - held]
+  proof layout_format.spelling_is_read(encoding, true, sent, written)
+  held == (if encoding.scheme == :grouped { given.size % 4 } else { 0 })
+    and encoding.decode(sent, :strict) == written
+}
+
+pub fn taken_signed_bytes_can_be_read_in_any_layout(
+  encoding: Encoding,
+  calls: [LayoutWriterCall<Int>],
+) -> Bool {
+  claim succeeds and result
+
+  var given = List<Int>(), sent = List<u8>()
+  held = take_layout_by(calls, encoding, edit given, edit sent)
+  written = given[..given.size - held]
+  proof layout_format.spelling_is_read(encoding, true, sent, written)
+  held == (if encoding.scheme == :grouped { given.size % 4 } else { 0 })
+    and encoding.decode_signed(sent, :strict) == written
+}
+
 // Only gaps refuses a list, and only one that falls. The error says where it first does.
 pub fn only_a_fall_is_refused(encoding: Encoding, numbers: [u64]) -> Bool {
   claim result

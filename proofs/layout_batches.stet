@@ -14,6 +14,50 @@ fn write_layout_by<T: Integer>(
   claim result == format.spelling(encoding.scheme, start.chain.steps(given))
 
   var writer = LayoutWriter<T>.new(encoding), sent = List<u8>()
+  give_by(calls, encoding, edit writer, edit given, edit sent)
+  spec steps = start.chain.steps(given)
+  spec end = steps.size - writer.held_back()
+  proof format.spellings_join(encoding.scheme, steps[..end], steps[end..])
+  sent + writer.finish()
+}
+
+// The same, but it only takes the bytes that are ready, and returns how many numbers are held back.
+fn take_layout_by<T: Integer>(
+  calls: [LayoutWriterCall<T>],
+  encoding: Encoding,
+  edit given: List<T>,
+  edit sent: List<u8>,
+) -> Int {
+  require given.is_empty(), sent.is_empty()
+
+  spec start = layout_format.new_draft<T>(encoding)
+  claim result == format.held_count(encoding.scheme, given.size)
+  claim start.chain.allows_all(given[..given.size - result])
+  claim sent == format.spelling(encoding.scheme, start.chain.steps(given[..given.size - result]))
+
+  var writer = LayoutWriter<T>.new(encoding)
+  give_by(calls, encoding, edit writer, edit given, edit sent)
+  sent.extend(writer.take_bytes())
+  spec end = given.size - writer.held_back()
+  prove start.chain.steps(given[..end]) == start.chain.steps(given)[..end]
+  writer.held_back()
+}
+
+fn give_by<T: Integer>(
+  calls: [LayoutWriterCall<T>],
+  encoding: Encoding,
+  edit writer: LayoutWriter<T>,
+  edit given: List<T>,
+  edit sent: List<u8>,
+) {
+  spec start = layout_format.new_draft<T>(encoding)
+  proved require writer.draft() == start
+  require given.is_empty(), sent.is_empty()
+
+  claim start.chain.allows_all(given)
+  claim Draft { ..writer.draft(), backlog: untaken(writer.draft().backlog, sent) }
+    == start.given(given)
+
   for call in calls {
     invariant start.chain.allows_all(given)
     invariant Draft { ..writer.draft(), backlog: untaken(writer.draft().backlog, sent) }
@@ -33,9 +77,4 @@ fn write_layout_by<T: Integer>(
       :take_bytes => sent.extend(writer.take_bytes())
     }
   }
-
-  spec steps = start.chain.steps(given)
-  spec end = steps.size - writer.held_back()
-  proof format.spellings_join(encoding.scheme, steps[..end], steps[end..])
-  sent + writer.finish()
 }
