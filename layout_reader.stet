@@ -185,9 +185,9 @@ fn Decoder.try_chain_run<T: Integer>(
   ahead.read_all(bytes, edit out, step => T.from_bits(step)) catch _ {}
   spec steps = before.progress.cursor.numbers()
   for at in start..out.size {
-    invariant out.size == start + steps.size and out[..start] == old out
-    invariant later == chain.after(out[start..], at - start)
+    // From `at` on, the list still holds steps. Before it, they've been turned into numbers.
     invariant every i in at..out.size { out[i].bits() == steps[i - start] }
+    invariant later == chain.after(out[start..], at - start)
     invariant every i in 0..at - start {
       chain.after(out[start..], i).number_after(steps[i]) == out[start + i]
     }

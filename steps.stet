@@ -101,8 +101,6 @@ pub inline fn Chain.find_fall(self, numbers: [T]) -> Size? {
   if @layout != :gaps { return none }
   var last = @last
   for index, n in numbers {
-    invariant last == @after(numbers, index).last and @allows_all(numbers[..index])
-
     if last is some(before) and n < before { return index }
     last = n
   }

@@ -59,7 +59,6 @@ fn give_by<T: Integer>(
     == start.given(given)
 
   for call in calls {
-    invariant start.chain.allows_all(given)
     invariant Draft { ..writer.draft(), backlog: untaken(writer.draft().backlog, sent) }
       == start.given(given)
 

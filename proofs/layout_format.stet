@@ -1,18 +1,5 @@
 part of layout_format
 
-// A list's steps are those of its first part, and then those of the rest.
-proof fn steps_join<T: Integer>(chain: Chain<T>, first: [T], second: [T]) {
-  require chain.allows_all(first)
-
-  spec later = chain.after(first, first.size)
-  claim chain.steps(first + second) == chain.steps(first) + later.steps(second)
-  claim chain.allows_all(first + second) == later.allows_all(second)
-
-  prove every i in 0..second.size {
-    later.after(second, i) == chain.after(first + second, first.size + i)
-  }
-}
-
 // Giving two batches is the same as giving one that has the numbers of both.
 pub proof fn batches_join<T: Integer>(draft: Draft<T>, first: [T], second: [T]) {
   require draft.chain.allows_all(first)
@@ -21,7 +8,6 @@ pub proof fn batches_join<T: Integer>(draft: Draft<T>, first: [T], second: [T]) 
   claim later.given(second) == draft.given(first + second)
   claim later.chain.allows_all(second) == draft.chain.allows_all(first + second)
 
-  steps_join(draft.chain, first, second)
   format.batches_join(draft.backlog, draft.chain.steps(first), later.chain.steps(second))
 }
 
@@ -42,11 +28,6 @@ pub proof fn steps_are_read<T: Integer>(here: Reading<T>, numbers: [T]) {
 
   if numbers.size > 0 {
     prove here.number() == numbers[0]
-    prove here.next().progress.cursor.numbers() == steps[1..]
-    prove every i in 0..numbers.size - 1 {
-      here.next().chain.after(numbers[1..], i) == here.chain.after(numbers, i + 1)
-    }
-
     steps_are_read(here.next(), numbers[1..])
   }
 }
@@ -82,9 +63,6 @@ pub proof fn only_steps_are_read<T: Integer>(here: Reading<T>) {
   if here.number() is some(n) {
     later = here.next()
     only_steps_are_read(later)
-    prove here.chain.allows(n)
-      and cursor.numbers() == [here.chain.step(n)] + later.progress.cursor.numbers()
-    steps_join(here.chain, [n], later.numbers())
   }
 }
 

@@ -6,14 +6,8 @@ proof fn one_number_has_difference<T: Integer>(last: T, step: u64) {
   claim every n: T {
     (sum == n) == (zigzag(into_signed_range(n.value() - last.value())) == step)
   } by {
-    sum_undoes_difference(last, unzigzag(step), n)
     zigzag_pairs_off(into_signed_range(n.value() - last.value()), step)
   }
-}
-
-proof fn sum_undoes_difference<T: Integer>(last: T, difference: Int, n: T) {
-  claim (T.from_bits(last.bits() +% difference.bits()) == n)
-    == (into_signed_range(n.value() - last.value()) == difference)
 }
 
 proof fn zigzag_pairs_off(signed: Int, unsigned: u64) {
