@@ -101,6 +101,10 @@ pub inline fn Chain.find_fall(self, numbers: [T]) -> Size? {
   if @layout != :gaps { return none }
   var last = @last
   for index, n in numbers {
+    invariant last == @after(numbers, index).last and @allows_all(numbers[..index])
+
+    // `stet add` proves this for any Integer, and knows how one is ordered only from `bits`.
+    prove n.bits() == n.value().floor_mod(1 << 64)
     if last is some(before) and n < before { return index }
     last = n
   }
