@@ -1,8 +1,8 @@
 # varints
 
 A Stet package that writes 64-bit integers, signed or unsigned, in as few bytes as their size needs.
-It has three schemes, writes numbers that arrive in any batches, reads bytes that arrive in any
-pieces, and says which scheme suits a sample.
+It has three schemes and three layouts, writes numbers that arrive in any batches, reads bytes that
+arrive in any pieces, and says which scheme and layout suit a sample.
 
 Add it with `stet add PATH_TO_THIS_FOLDER local/varints`, and then:
 
@@ -54,7 +54,53 @@ fn main() {
 
 A number's bytes are ready as soon as it's given, except that the grouped scheme waits for a group's
 fourth number. So always call `finish`, whichever the scheme. It uses the writer up, and a program
-that writes after it doesn't compile. For the same reason, a writer can't be copied.
+that writes after it doesn't compile. For the same reason, a writer can't be copied. To give up on a
+list, just drop its writer.
+
+## Differences and gaps
+
+If each number is near the one before, as timestamps and sorted ids are, write the steps between
+them. An `Encoding` is a layout and a scheme, and `price_layouts` finds the best pair.
+
+```stet
+import local/varints
+
+fn main() {
+  ids: List<u64> = [1000, 1200, 1400, 1600]
+  encoding = varints.price_layouts(ids).recommended()
+  Console.print("{encoding.layout.name}, {encoding.scheme.name}")  // gaps, prefix
+  bytes = encoding.encode(ids)  // By gaps, this fails if the list falls.
+  Console.print("{bytes.size}: {encoding.decode(bytes)}")  // 6: [1000, 1200, 1400, 1600]
+
+  // The same list, in batches and in pieces.
+  var writer = varints.LayoutWriter<u64>.new(encoding)
+  for batch in ids.chunks(3) { writer.write_all(batch) }
+
+  var reader = varints.LayoutReader<u64>.new(encoding)
+  for piece in writer.finish().chunks(2) {
+    reader.push(piece)
+    while reader.next() is :value(id) { Console.print("{id}") }
+  }
+
+  reader.finish()
+}
+```
+
+demo/layouts.stet is a longer example, with each layout's best scheme and a list that's refused.
+
+| Layout | Takes | The first number is written whole, and each later one as |
+|-|-|-|
+| `:plain` | Any list | Itself, just as `encode` writes it. |
+| `:differences` | Any list | A signed number: itself less the one before, wrapped to 64 bits. |
+| `:gaps` | A list that never falls | An unsigned number: itself less the one before, which may be 0. |
+
+**Bytes that were written separately by differences or gaps can't be joined, in any scheme.** The
+second list's first number would be read as a step, so you can get wrong numbers with no error. Give
+all the batches to one `LayoutWriter`. The bytes don't record their layout either.
+
+Writing by gaps fails with a `Fall`, whose `index` is that of the first number that's less than the
+one before, from 0 in the whole list. A writer refuses that whole batch, and carries on as if it had
+never been offered. In reading, a gap that leads past the largest `u64` or `Int` is an `:overflow`.
 
 ## Calls
 
@@ -79,9 +125,27 @@ Those are for `u64`. For `Int`, use `encode_signed`, `decode_signed`, `price_sig
 0, 1, 2, 3, as `zigzag` and `unzigzag` convert them, and a writer can be given both kinds. The bytes
 don't record their scheme or whether they're signed.
 
+All of those use the plain layout. These are for any layout:
+
+| Call | What it does |
+|-|-|
+| `Encoding { layout, scheme }` | Names a pair. |
+| `encoding.encode(numbers)` | Returns the bytes, or fails with a `Fall`. |
+| `encoding.decode(bytes)` | Returns the numbers, or fails with an `Error`. |
+| `price_layouts(sample)` | Returns `LayoutPrices`. Gaps has no price if the sample falls. |
+| `prices.bytes(encoding)` | Returns one pair's size, or none. |
+| `prices.for_layout(layout)` | Returns its `Prices`, whose `recommended()` is its best scheme, or none. |
+| `prices.recommended()` | Returns the best `Encoding`. A tie goes to plain, and then differences. |
+| `LayoutWriter<u64>.new(encoding)` | Has `write`, `write_all`, `take_bytes`, `held_back` and `finish`. |
+| `LayoutReader<u64>.new(encoding)` | Has `push`, `next`, `read_into`, `offset` and `finish`. |
+
+For `Int`, use `encoding.encode_signed`, `encoding.decode_signed`, `price_layouts_signed`,
+`LayoutWriter<Int>` and `LayoutReader<Int>`. Mixing kinds in one of those two doesn't compile.
+
 An `Error` has the bad number's byte `offset` and its `index`, both from 0 in the whole input, and a
 `problem`: `:truncated`, `:padded`, `:overflow` or, from `finish`, `:unread`. Reading is strict
-unless you pass `:lenient` to `decode` or `Reader.new`. That accepts padding, but never overflow.
+unless you pass `:lenient` to a `decode` or a reader's `new`. That accepts padding, but never
+overflow.
 
 No scheme stores a count, so input that's cut between two numbers can read as a shorter list, with
 no error. If you need to notice that, send the count or the size too.
@@ -109,12 +173,16 @@ million numbers whose widths vary at random from 1 to 32 bits. Pricing all three
 | `:prefix` | 5 | 6 | 6.5 | 5.5 | 7.5 |
 | `:grouped` | 4 | 4.5 | 3.5 | 2 | 5 |
 
+On its timestamps, in a noisier run, the pairs with differences or gaps took 6 to 13 to encode, 4.5
+to 11 to decode, 3 to 7 by `read_into` and 6 to 12 by `next`. Pricing all nine pairs took 13.
+
 ## What's proved, and what's tested
 
 The code's claims say that it follows a plain statement of the formats, which is format.stet and
-each scheme's `scan` and `spelling`. proved.stet has the laws that follow for the calls above.
+each scheme's `scan` and `spelling`, and for layouts, steps.stet and layout_format.stet. proved.stet
+has the laws that follow for the calls above.
 
-Proved for every input, in each scheme, signed or unsigned:
+Proved of the calls that take just a scheme, for every input, signed or unsigned:
 - Any list that's encoded is decoded without an error, and comes back exactly.
 - If strict decoding accepts some bytes, they're the ones that encoding its numbers would write.
 - On any bytes, strict or lenient, `decode` gives just the numbers or the error that the plain
@@ -138,15 +206,36 @@ Proved for every input, in each scheme, signed or unsigned:
 - Every signed number has its own unsigned one, and converts back exactly.
 - Writing, reading and pricing always end, and no bytes or numbers can make them panic.
 
-There are two exceptions. Memory can run out, and a reader panics once its input passes 2^63 bytes.
-That limit is checked at run time, and the proofs take the check on trust.
+Proved of the calls for layouts, for every input, in each of the nine pairs, signed or unsigned:
+- Whatever the bytes, strict or lenient, the numbers that are read by gaps never fall. That includes
+  those before an error, and a reader that's used after one.
+- Only gaps refuses a list, and just when it falls. The error's index is that of the first fall,
+  from a writer too, and a batch that's refused changes nothing.
+- Any list that's accepted comes back exactly. If strict decoding accepts some bytes, they're the
+  ones that encoding its numbers would write. The plain layout writes what `encode` does.
+- However the numbers are batched, a finished writer has handed out what `encoding.encode` gives for
+  those that it accepted. Before that, once all its ready bytes have been taken, they read strictly
+  as those numbers, less any short last group under `:grouped`.
+- However the input is cut and read, a reader that's then read to the end and finished gives the
+  same numbers or the same error as `encoding.decode`.
+- A gap whose own bytes are good is an overflow just when it leads past the largest number. The
+  error has its offset and index, the numbers before it are given, and a reader never moves past it.
+- A pair has a price just when it accepts the sample, and that's the size of what it writes. The
+  recommended pair accepts the sample, and no pair writes it in fewer bytes.
+- These calls too always end, and no bytes or numbers can make them panic.
+
+There are two exceptions. Memory can run out, and a reader panics once its input passes 2^63 bytes,
+as a `LayoutWriter` does at 2^63 numbers. Those limits are checked at run time, and the proofs take
+the checks on trust.
 
 Only tested:
-- That the plain statement is the formats described above, and that `zigzag` numbers as protobuf
-  does. The tests use published and hand-worked examples, and a separate slow model on extreme,
-  generated and damaged input.
-- That reading is strict by default in `Reader.new`, that encoded lists of a multiple of four
+- That the plain statement is the formats and layouts described above, and that `zigzag` numbers as
+  protobuf does. The tests use published and hand-worked examples, and a separate slow model on
+  extreme, generated and damaged input.
+- That reading is strict by default in a reader's `new`, that plain lists of a multiple of four
   numbers can be joined, how a tie in price is settled, and how an error is worded.
 - That a reader's cost is linear when reads lag behind, and that it holds little when they keep up.
 - That a writer keeps no bytes that have been taken, that it stays fast when none are taken, and
   that a program that writes after `finish` doesn't compile.
+- That a layout's writer and reader stay fast when bytes pile up, or when an overflow is read again
+  and again, and that mixing signed and unsigned numbers in one doesn't compile.
