@@ -1,7 +1,12 @@
 # Notes
 
 ## Open questions about the spec
-None.
+- Is it acceptable that a `:grouped` list can be carried on only if its count is a multiple of four?
+  The ticket for carrying on doesn't mention a short last group. Its control byte is already stored,
+  and says that each missing number takes one byte. So a larger one could be added only by changing
+  that byte, against rule 11, or by writing bytes that read as other numbers, against rules 1 and 9.
+  For now, starting from such a list fails with `ShortGroup`. Allowing it would take a writer that
+  rewrites the last group, or one that refuses large numbers until that group is full.
 
 ## Rules that must always hold
 1. Every integer that I write comes back exactly, including the extremes.
@@ -20,6 +25,8 @@ None.
    I batch the numbers or cut the bytes.
 10. Each price of a layout and a scheme is the number of bytes really written, and no pair writes my
     sample in fewer than the recommended one.
+11. A writer that carries on never changes a stored byte, or hands one out again.
+12. By gaps, it never accepts a number that's less than the last stored one.
 
 ## Other rules
 - The formats are LEB128, VarU64, and groups of four whose numbers take 1, 2, 4 or 8 bytes.
@@ -67,3 +74,12 @@ None.
 - A tie between layouts goes to plain, then differences, then gaps, whichever schemes they use.
 - `price` and `price_signed` advise on plain alone.
 - The rules for writers and readers, including those on time and memory, hold in every layout.
+- A `LayoutWriter` can carry on a stored list, in any layout, and hands out only the bytes to append.
+  For it, rules 6, 7 and 9 are about the stored bytes and numbers followed by the new ones.
+- Starting reads the stored bytes strictly. If that fails, there's no writer, and the error is the
+  one that reading gives. It comes ahead of `ShortGroup`. No bytes are an empty list.
+- A short last group is refused at the start, even if no numbers or only small ones would follow.
+- By differences or gaps, the first new number is a step from the last stored one, and a fall's index
+  counts the stored numbers too.
+- A writer that carries on starts with nothing ready or held back, so finishing at once gives nothing.
+- Starting takes time that's linear in the stored bytes, and no memory that grows with them.
