@@ -2,7 +2,8 @@ part of varints
 
 // Returns the one spelling of these numbers that strict reading accepts. Only gaps can fail. Bytes
 // that were written separately by differences or gaps can't be joined, in any scheme, and would be
-// read as wrong numbers with no error. To write a list in batches, use a `LayoutWriter`.
+// read as wrong numbers with no error. To write a list in batches, use a `LayoutWriter`, and to add
+// to one that's stored, `LayoutWriter.carry_on`.
 pub fn Encoding.encode(self, numbers: [u64]) -> List<u8> fails Fall {
   spec start = Chain<u64> { layout: @layout }
   claim succeeds == start.allows_all(numbers)
@@ -43,7 +44,7 @@ fn Encoding.encode_as<T: Integer>(self, numbers: [T]) -> List<u8> fails Fall {
 pub unique type LayoutWriter<T: Integer> {
   steps: Writer,
   chain: Chain<T>,
-  count: Count = 0,  // How many numbers have been accepted.
+  count: Count = 0,  // How many numbers the list has, with any that were stored.
 }
 
 // What a writer stands for. Each method claims what it does to this.
@@ -56,6 +57,21 @@ pub fn LayoutWriter.new(encoding: Encoding) -> LayoutWriter<T> {
   claim never panics
 
   LayoutWriter { steps: Writer.new(encoding.scheme), chain: Chain { layout: encoding.layout } }
+}
+
+// Starts at the end of a stored list, and hands out only the bytes to put after it. `stored` is the
+// whole list, which is read strictly and isn't kept. A grouped list can be carried on only if its
+// count is a multiple of four, so choose another scheme for a file that keeps growing.
+pub fn LayoutWriter.carry_on(encoding: Encoding, stored: [u8]) -> LayoutWriter<T>
+    fails Error | ShortGroup {
+  var decoder = Decoder { scheme: encoding.scheme, is_strict: true }
+  var chain = Chain<T> { layout: encoding.layout }
+  while decoder.next_in_chain(stored, edit chain) is not none { decreases stored.size - decoder.at }
+
+  decoder.check_end(stored)
+  count = decoder.count
+  if encoding.scheme == :grouped and count % group_size != 0 { fail ShortGroup { count } }
+  LayoutWriter { steps: Writer.new(encoding.scheme), chain, count }
 }
 
 // Adds the next number. If it's refused, nothing changes.

@@ -49,6 +49,17 @@ Fall is Shown {
   fn text(self) -> Text { "number {@index} is less than the one before it" }
 }
 
+// A stored list can't be carried on, because it's grouped and its last group isn't full. That
+// group's control byte already gives the next numbers one byte each, so a larger one can't follow.
+// The stored bytes are good, and `count` is how many numbers they hold.
+pub data ShortGroup { count: Int }
+
+ShortGroup is Shown {
+  fn text(self) -> Text {
+    "number {@count} can't be added, since the stored list ends in a short group"
+  }
+}
+
 // Lenient reading also accepts a number that takes more bytes than it needs, as some linkers and
 // protobuf writers leave them. Don't use it on bytes that you hash, sign or compare.
 pub type Strictness = strict | lenient
