@@ -96,11 +96,42 @@ demo/layouts.stet is a longer example, with each layout's best scheme and a list
 
 **Bytes that were written separately by differences or gaps can't be joined, in any scheme.** The
 second list's first number would be read as a step, so you can get wrong numbers with no error. Give
-all the batches to one `LayoutWriter`. The bytes don't record their layout either.
+all the batches to one `LayoutWriter`, or [carry on the stored list](#carrying-on-a-stored-list), as
+demo/carrying_on.stet does. The bytes don't record their layout either.
 
 Writing by gaps fails with a `Fall`, whose `index` is that of the first number that's less than the
 one before, from 0 in the whole list. A writer refuses that whole batch, and carries on as if it had
 never been offered. In reading, a gap that leads past the largest `u64` or `Int` is an `:overflow`.
+
+## Carrying on a stored list
+
+To add to a list that's already stored, start a `LayoutWriter` from all of its bytes. The writer
+hands out only the bytes to put after them, so your file can be open just for appending.
+
+```stet
+import local/varints
+
+fn main() {
+  encoding = varints.Encoding { layout: :gaps, scheme: :continuation }
+  var file = encoding.encode([1000, 1005])
+  var writer = varints.LayoutWriter<u64>.carry_on(encoding, file)  // This fails on bad bytes.
+  writer.write(1010)
+  file.extend(writer.finish())
+  Console.print("{encoding.decode(file)}")  // [1000, 1005, 1010]
+}
+```
+
+demo/carrying_on.stet is a longer example, with several runs, a fall and a damaged file.
+
+Give the layout, the scheme and the kind of number that the list was written with, since its bytes
+don't record them. Starting reads them strictly, in linear time and with no memory of its own, and
+fails with the `Error` that `decode` would. No bytes are an empty list. The first new number is a
+step from the last stored one, and a `Fall`'s index counts the stored numbers too.
+
+**A `:grouped` list can be carried on only if its count is a multiple of four.** Otherwise starting
+fails with `ShortGroup`, which has that `count`. The last control byte already gives the missing
+numbers one byte each, so a larger one couldn't be added without changing it. For a file that keeps
+growing, use `:continuation` or `:prefix`, even if the advice is `:grouped`.
 
 ## Calls
 
@@ -137,6 +168,7 @@ All of those use the plain layout. These are for any layout:
 | `prices.for_layout(layout)` | Returns its `Prices`, whose `recommended()` is its best scheme, or none. |
 | `prices.recommended()` | Returns the best `Encoding`. A tie goes to plain, and then differences. |
 | `LayoutWriter<u64>.new(encoding)` | Has `write`, `write_all`, `take_bytes`, `held_back` and `finish`. |
+| `LayoutWriter<u64>.carry_on(encoding, stored)` | Starts one after a stored list, or fails with an `Error` or a `ShortGroup`. |
 | `LayoutReader<u64>.new(encoding)` | Has `push`, `next`, `read_into`, `offset` and `finish`. |
 
 For `Int`, use `encoding.encode_signed`, `encoding.decode_signed`, `price_layouts_signed`,
