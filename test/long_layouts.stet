@@ -20,6 +20,15 @@ fn write(encoding: Encoding, numbers: [u64]) -> List<u8> {
   writer.finish()
 }
 
+// Stores all but the last few numbers, in full groups, and then carries on with those.
+fn write_in_two_runs(encoding: Encoding, numbers: [u64]) -> List<u8> {
+  stored_count = (numbers.size / 4 - 1) * 4
+  stored = encoding.encode(numbers[..stored_count])
+  var writer = LayoutWriter<u64>.carry_on(encoding, stored)
+  writer.write_all(numbers[stored_count..])
+  stored + writer.finish()
+}
+
 // Each piece has several numbers, and only one is taken, so the reader falls far behind.
 fn read(encoding: Encoding, bytes: [u8]) -> List<u64> {
   var reader = LayoutReader<u64>.new(encoding), numbers = List<u64>()
@@ -57,6 +66,7 @@ fn main() {
       encoding = Encoding { layout, scheme }
       bytes = write(encoding, numbers)
       check(bytes == encoding.encode(numbers), "writing {encoding}")
+      check(bytes == write_in_two_runs(encoding, numbers), "carrying on {encoding}")
       check(bytes.size == prices.bytes(encoding), "pricing {encoding}")
       check(read(encoding, bytes) == numbers, "reading {encoding}")
     }
