@@ -24,6 +24,12 @@ pub spec fn Draft.given(self, numbers: [T]) -> Draft<T> {
   }
 }
 
+// A list whose numbers so far are all stored, so that none of their bytes are left to hand out.
+pub spec fn draft_after<T: Integer>(encoding: Encoding, stored: [T]) -> Draft<T> {
+  empty = new_draft<T>(encoding)
+  Draft { ..empty, chain: empty.chain.after(stored, stored.size), count: stored.size }
+}
+
 // A list that's being read: a place between two steps, and the number before it.
 pub spec data Reading<T: Integer> { progress: Progress, chain: Chain<T> }
 

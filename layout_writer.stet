@@ -64,10 +64,28 @@ pub fn LayoutWriter.new(encoding: Encoding) -> LayoutWriter<T> {
 // count is a multiple of four, so choose another scheme for a file that keeps growing.
 pub fn LayoutWriter.carry_on(encoding: Encoding, stored: [u8]) -> LayoutWriter<T>
     fails Error | ShortGroup {
+  spec start = layout_format.start<T>(encoding, true, stored)
+  spec numbers = start.numbers()
+  spec is_read = start.last().problem() is none
+  claim succeeds == (is_read and format.held_count(encoding.scheme, numbers.size) == 0)
+  claim if succeeds {
+    result.draft() == layout_format.draft_after(encoding, numbers)
+  }
+
+  claim if fails Error(error) { start.last().has_error(error) }
+  claim if fails ShortGroup(short) { is_read and short.count == numbers.size }
+  claim never panics except [add_count]
+  claim never allocates
+
   var decoder = Decoder { scheme: encoding.scheme, is_strict: true }
   var chain = Chain<T> { layout: encoding.layout }
-  while decoder.next_in_chain(stored, edit chain) is not none { decreases stored.size - decoder.at }
+  while decoder.next_in_chain(stored, edit chain) is not none {
+    decreases stored.size - decoder.at
+    invariant decoder.at <= stored.size
+    invariant decoder.reading(stored, chain).last() == start.last()
+  }
 
+  proof layout_format.reading_ends_after_numbers(start)
   decoder.check_end(stored)
   count = decoder.count
   if encoding.scheme == :grouped and count % group_size != 0 { fail ShortGroup { count } }

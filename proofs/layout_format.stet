@@ -66,6 +66,17 @@ pub proof fn only_steps_are_read<T: Integer>(here: Reading<T>) {
   }
 }
 
+// Where reading stops, it has counted all of its numbers, and remembers the last.
+pub proof fn reading_ends_after_numbers<T: Integer>(here: Reading<T>) {
+  decreases here.progress.cursor.rest.size
+
+  spec numbers = here.numbers()
+  claim here.last().chain == here.chain.after(numbers, numbers.size)
+  claim here.last().progress.count == here.progress.count + numbers.size
+
+  if here.number() is not none { reading_ends_after_numbers(here.next()) }
+}
+
 // More bytes can end a wait, but can't change a number or a refusal.
 pub proof fn more_keeps_next<T: Integer>(here: Reading<T>, more: [u8]) {
   require here.progress.cursor.scan() != :short
