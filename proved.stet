@@ -1,13 +1,13 @@
 // Laws that relate several of the package's calls. Users can't import this file.
-part proofs/pieces, proofs/batches, proofs/layout_batches, proofs/layout_pieces
+part proofs/pieces, proofs/batches, proofs/layout_batches, proofs/layout_pieces, proofs/carrying_on
 
 import ./format { Backlog, Progress }
 import ./layout_format { Draft, Reading }
 import ./steps { Chain, Integer }
 import ./varints {
   price_layouts, price_layouts_signed, Encoding, Fall, LayoutReader, LayoutWriter, Error, Reader,
-  Scheme, Strictness, Writer, decode, decode_signed, encode, encode_signed, price, price_signed,
-  unzigzag, zigzag,
+  Scheme, ShortGroup, Strictness, Writer, decode, decode_signed, encode, encode_signed, price,
+  price_signed, unzigzag, zigzag,
 }
 
 // Rule 1 of NOTES.md. A law that returns a Bool makes the real calls, and is proved to be true.
@@ -363,6 +363,84 @@ pub fn no_pair_beats_the_signed_advice(other: Encoding, sample: [Int]) -> Bool {
   best = price_layouts_signed(sample).recommended().encode_signed(sample)
   bytes = other.encode_signed(sample) catch _ { return true }
   best.size <= bytes.size
+}
+
+// Rule 11. However a writer that carries on is fed and emptied, the stored bytes and then those
+// that it hands out are what `encode` gives for the stored numbers and then those that it accepted.
+pub fn carrying_on_writes_the_whole_list(
+  encoding: Encoding,
+  stored: [u8],
+  calls: [LayoutWriterCall<u64>],
+) -> Bool {
+  claim succeeds and result
+
+  var given = List<u64>()
+  sent = carry_on_by(calls, encoding, stored, edit given) catch _ { return true }
+  stored + sent == encoding.encode(encoding.decode(stored, :strict) + given)
+}
+
+pub fn signed_carrying_on_writes_the_whole_list(
+  encoding: Encoding,
+  stored: [u8],
+  calls: [LayoutWriterCall<Int>],
+) -> Bool {
+  claim succeeds and result
+
+  var given = List<Int>()
+  sent = carry_on_by(calls, encoding, stored, edit given) catch _ { return true }
+  stored + sent == encoding.encode_signed(encoding.decode_signed(stored, :strict) + given)
+}
+
+// Starting fails just as strict reading does, or else just when a grouped list ends in a short
+// group.
+pub fn only_bytes_that_cannot_grow_are_refused(encoding: Encoding, stored: [u8]) -> Bool {
+  claim result
+
+  refusal = refusal_of<u64>(encoding, stored)
+  numbers = encoding.decode(stored, :strict) catch error { return refusal == :unreadable(error) }
+  is_short = encoding.scheme == :grouped and numbers.size % 4 != 0
+  refusal == if is_short { :short(numbers.size) } else { :none_at_all }
+}
+
+pub fn only_signed_bytes_that_cannot_grow_are_refused(encoding: Encoding, stored: [u8]) -> Bool {
+  claim result
+
+  refusal = refusal_of<Int>(encoding, stored)
+  numbers = encoding.decode_signed(stored, :strict) catch error {
+    return refusal == :unreadable(error)
+  }
+
+  is_short = encoding.scheme == :grouped and numbers.size % 4 != 0
+  refusal == if is_short { :short(numbers.size) } else { :none_at_all }
+}
+
+// Rule 12.
+pub fn gaps_never_go_below_the_stored_list(
+  scheme: Scheme,
+  stored: [u8],
+  calls: [LayoutWriterCall<u64>],
+) -> Bool {
+  claim succeeds and result
+
+  var given = List<u64>()
+  gaps = Encoding { layout: :gaps, scheme }
+  _ = carry_on_by(calls, gaps, stored, edit given) catch _ { return true }
+  last = gaps.decode(stored, :strict).last() else return true
+  given.all(n => n >= last)
+}
+
+pub fn signed_gaps_never_go_below_the_stored_list(
+  scheme: Scheme,
+  stored: [u8],
+  calls: [LayoutWriterCall<Int>],
+) -> Bool {
+  claim succeeds and result
+
+  var given = List<Int>()
+  gaps = Encoding { layout: :gaps, scheme }
+  _ = carry_on_by(calls, gaps, stored, edit given) catch _ { return true }
+  last = gaps.decode_signed(stored, :strict).last() else return true
+  given.all(n => n >= last)
 }
 
 // `push` takes up to this many more bytes of the input.

@@ -14,7 +14,7 @@ fn write_layout_by<T: Integer>(
   claim result == format.spelling(encoding.scheme, start.chain.steps(given))
 
   var writer = LayoutWriter<T>.new(encoding), sent = List<u8>()
-  give_by(calls, encoding, edit writer, edit given, edit sent)
+  give_by(calls, edit writer, edit given, edit sent)
   spec steps = start.chain.steps(given)
   spec end = steps.size - writer.held_back()
   proof format.spellings_join(encoding.scheme, steps[..end], steps[end..])
@@ -36,22 +36,22 @@ fn take_layout_by<T: Integer>(
   claim sent == format.spelling(encoding.scheme, start.chain.steps(given[..given.size - result]))
 
   var writer = LayoutWriter<T>.new(encoding)
-  give_by(calls, encoding, edit writer, edit given, edit sent)
+  give_by(calls, edit writer, edit given, edit sent)
   sent.extend(writer.take_bytes())
   spec end = given.size - writer.held_back()
   prove start.chain.steps(given[..end]) == start.chain.steps(given)[..end]
   writer.held_back()
 }
 
+// Makes the calls on a writer that has nothing ready or held back.
 fn give_by<T: Integer>(
   calls: [LayoutWriterCall<T>],
-  encoding: Encoding,
   edit writer: LayoutWriter<T>,
   edit given: List<T>,
   edit sent: List<u8>,
 ) {
-  spec start = layout_format.new_draft<T>(encoding)
-  proved require writer.draft() == start
+  spec start = (old writer).draft()
+  proved require start.backlog.ready.size == 0 and start.backlog.held.size == 0
   require given.is_empty(), sent.is_empty()
 
   claim start.chain.allows_all(given)

@@ -77,6 +77,34 @@ pub proof fn reading_ends_after_numbers<T: Integer>(here: Reading<T>) {
   if here.number() is not none { reading_ends_after_numbers(here.next()) }
 }
 
+// Unless it ends in a short group, a list's spelling can be followed by that of the later steps.
+pub proof fn spellings_join<T: Integer>(encoding: Encoding, stored: [T], more: [T]) {
+  spec first = new_draft<T>(encoding).chain
+  spec later = draft_after(encoding, stored).chain
+
+  require format.held_count(encoding.scheme, stored.size) == 0
+
+  claim format.spelling(encoding.scheme, first.steps(stored + more))
+    == format.spelling(encoding.scheme, first.steps(stored))
+      + format.spelling(encoding.scheme, later.steps(more))
+
+  prove first.steps(stored + more) == first.steps(stored) + later.steps(more)
+  format.spellings_join(encoding.scheme, first.steps(stored), later.steps(more))
+}
+
+// Bytes that strict reading accepts are the spelling of a list that the layout allows.
+pub proof fn only_spelling_is_read<T: Integer>(encoding: Encoding, bytes: [u8]) {
+  spec here = start<T>(encoding, true, bytes)
+
+  require here.last().problem() is none, bytes.size <= Size.max_items()
+
+  claim here.chain.allows_all(here.numbers())
+  claim bytes == format.spelling(encoding.scheme, here.chain.steps(here.numbers()))
+
+  only_steps_are_read(here)
+  format.only_spelling_is_read(here.progress.cursor)
+}
+
 // More bytes can end a wait, but can't change a number or a refusal.
 pub proof fn more_keeps_next<T: Integer>(here: Reading<T>, more: [u8]) {
   require here.progress.cursor.scan() != :short

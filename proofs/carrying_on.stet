@@ -1,0 +1,43 @@
+part of proved
+
+// Like `write_layout_by`, on a writer that carries on from the stored bytes.
+fn carry_on_by<T: Integer>(
+  calls: [LayoutWriterCall<T>],
+  encoding: Encoding,
+  stored: [u8],
+  edit given: List<T>,
+) -> List<u8> fails Error | ShortGroup {
+  require given.is_empty()
+
+  spec start = layout_format.start<T>(encoding, true, stored)
+  spec numbers = start.numbers()
+  claim if succeeds {
+    start.last().problem() is none
+      and start.chain.allows_all(numbers + given)
+      and stored + result == format.spelling(encoding.scheme, start.chain.steps(numbers + given))
+  }
+
+  var writer = LayoutWriter<T>.carry_on(encoding, stored), sent = List<u8>()
+  spec chain = writer.draft().chain
+  give_by(calls, edit writer, edit given, edit sent)
+  spec steps = chain.steps(given)
+  spec end = steps.size - writer.held_back()
+  proof format.spellings_join(encoding.scheme, steps[..end], steps[end..])
+  proof layout_format.only_spelling_is_read<T>(encoding, stored)
+  proof layout_format.batches_join(layout_format.new_draft<T>(encoding), numbers, given)
+  proof layout_format.spellings_join(encoding, numbers, given)
+  sent + writer.finish()
+}
+
+type Refusal = none_at_all | unreadable(Error) | short(Int)
+
+fn refusal_of<T: Integer>(encoding: Encoding, stored: [u8]) -> Refusal {
+  _ = LayoutWriter<T>.carry_on(encoding, stored) catch e {
+    return match e {
+      Error(error) => :unreadable(error)
+      ShortGroup { count } => :short(count)
+    }
+  }
+
+  :none_at_all
+}
