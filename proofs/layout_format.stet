@@ -88,6 +88,7 @@ pub proof fn spellings_join<T: Integer>(encoding: Encoding, stored: [T], more: [
     == format.spelling(encoding.scheme, first.steps(stored))
       + format.spelling(encoding.scheme, later.steps(more))
 
+  // The later steps depend on the stored list only through its last number.
   prove first.steps(stored + more) == first.steps(stored) + later.steps(more)
   format.spellings_join(encoding.scheme, first.steps(stored), later.steps(more))
 }
