@@ -256,6 +256,17 @@ Proved of the calls for layouts, for every input, in each of the nine pairs, sig
   recommended pair accepts the sample, and no pair writes it in fewer bytes.
 - These calls too always end, and no bytes or numbers can make them panic.
 
+Proved of carrying on, for any stored bytes, in each of the nine pairs, signed or unsigned:
+- However the new numbers are batched, the stored bytes and then those that a finished writer has
+  handed out are what `encoding.encode` gives for the stored numbers and then the accepted ones. So
+  no stored byte has to change, and none is handed out again.
+- By gaps, it never accepts a number that's less than the last stored one. It refuses only a fall,
+  and the error's index counts the stored numbers.
+- Starting fails just when strict decoding does, with the same error, or else when a grouped list
+  ends in a short group. A writer that starts has nothing ready or held back.
+- Starting takes a number of steps that's linear in the stored bytes, and no bytes can make it
+  panic. The compiler also checks that it allocates nothing.
+
 There are two exceptions. Memory can run out, and a reader panics once its input passes 2^63 bytes,
 as a `LayoutWriter` does at 2^63 numbers. Those limits are checked at run time, and the proofs take
 the checks on trust.
