@@ -264,8 +264,8 @@ Proved of carrying on, for any stored bytes, in each of the nine pairs, signed o
   and the error's index counts the stored numbers.
 - Starting fails just when strict decoding does, with the same error, or else when a grouped list
   ends in a short group. A writer that starts has nothing ready or held back.
-- Starting takes a number of steps that's linear in the stored bytes, and no bytes can make it
-  panic. The compiler also checks that it allocates nothing.
+- Starting always ends, and no bytes can make it panic. The compiler also checks that it allocates
+  nothing.
 
 There are two exceptions. Memory can run out, and a reader panics once its input passes 2^63 bytes,
 as a `LayoutWriter` does at 2^63 numbers. Those limits are checked at run time, and the proofs take
@@ -282,3 +282,4 @@ Only tested:
   that a program that writes after `finish` doesn't compile.
 - That a layout's writer and reader stay fast when bytes pile up, or when an overflow is read again
   and again, and that mixing signed and unsigned numbers in one doesn't compile.
+- That carrying on starts quickly from a long list, and how a `ShortGroup` is worded.

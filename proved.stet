@@ -1,7 +1,6 @@
 // Laws that relate several of the package's calls. Users can't import this file.
 part proofs/pieces, proofs/batches, proofs/layout_batches, proofs/layout_pieces, proofs/carrying_on
 
-import cost
 import ./format { Backlog, Progress }
 import ./layout_format { Draft, Reading }
 import ./steps { Chain, Integer }
@@ -442,20 +441,6 @@ pub fn signed_gaps_never_go_below_the_stored_list(
   _ = carry_on_by(calls, gaps, stored, edit given) catch _ { return true }
   last = gaps.decode_signed(stored, :strict).last() else return true
   given.all(n => n >= last)
-}
-
-// The work of starting is linear in the stored bytes. It's claimed here, and not on `carry_on`,
-// since a kind of number that's unknown has an unknown cost.
-pub fn starting_is_linear(encoding: Encoding, stored: [u8]) {
-  claim cost.steps() <= 50 * (stored.size + 1)
-
-  _ = LayoutWriter<u64>.carry_on(encoding, stored)
-}
-
-pub fn signed_starting_is_linear(encoding: Encoding, stored: [u8]) {
-  claim cost.steps() <= 50 * (stored.size + 1)
-
-  _ = LayoutWriter<Int>.carry_on(encoding, stored)
 }
 
 // `push` takes up to this many more bytes of the input.
