@@ -210,24 +210,24 @@ to 11 to decode, 3 to 7 by `read_into` and 6 to 12 by `next`. Pricing all nine p
 
 ## What's proved, and what's tested
 
-The code's claims say that it follows a plain statement of the formats, which is format.stet and
-each scheme's `scan` and `spelling`, and for layouts, steps.stet and layout_format.stet. proved.stet
-has the laws that follow for the calls above.
+The code is proved to follow a simple definition of the formats. For schemes, that's format.stet and
+each scheme's `scan` and `spelling`. For layouts, it's steps.stet and layout_format.stet. The rules
+that relate several calls are in proved.stet.
 
 Proved of the calls that take just a scheme, for every input, signed or unsigned:
 - Any list that's encoded is decoded without an error, and comes back exactly.
 - If strict decoding accepts some bytes, they're the ones that encoding its numbers would write.
-- On any bytes, strict or lenient, `decode` gives just the numbers or the error that the plain
-  statement does. That covers the fast loops, which problem is reported, and where.
+- On any bytes, strict or lenient, `decode` gives just the numbers or the error that the definition
+  does, including which problem is reported, and where.
 - However the input is cut, and in whatever order `push` and the four reads are called, a reader
   that's then read to the end and finished gives the same numbers or the same error as `decode`.
 - A reader gives each number as soon as its bytes are there, and never moves past a padded or
   overflowing one. `read_into` keeps what its list held, and appends every number before that one.
   `offset` counts just the bytes that were used, and `finish` succeeds just when no bytes are left
-  and no number is promised.
-- In strict reading, the error for bad bytes counts the good numbers before them, and points just
-  past their encoding and any control byte that comes next. Strict or lenient, it never points into
-  an encoded list that the input starts with, or past the input's end.
+  and, under `:grouped`, the last control byte's unused bits are 0.
+- In strict reading, an error for bad bytes has the count of good numbers before them as its `index`.
+  Its `offset` is just past those numbers, and any control byte that comes next. Strict or lenient,
+  if the input starts with an encoded list, the `offset` is never inside it or past the input's end.
 - However the numbers are batched, and whenever the bytes are taken, what a finished writer has
   handed out is exactly what `encode` gives for the whole list.
 - Once all its ready bytes have been taken, what a writer has handed out reads strictly as all the
@@ -250,11 +250,13 @@ Proved of the calls for layouts, for every input, in each of the nine pairs, sig
   as those numbers, less any short last group under `:grouped`.
 - However the input is cut and read, a reader that's then read to the end and finished gives the
   same numbers or the same error as `encoding.decode`.
-- A gap whose own bytes are good is an overflow just when it leads past the largest number. The
-  error has its offset and index, the numbers before it are given, and a reader never moves past it.
+- A gap that's written correctly is an overflow just when it leads past the largest `u64` or `Int`.
+  The error has that gap's offset and index. A reader gives the numbers before it, and never moves
+  past it.
 - A pair has a price just when it accepts the sample, and that's the size of what it writes. The
   recommended pair accepts the sample, and no pair writes it in fewer bytes.
-- These calls too always end, and no bytes or numbers can make them panic.
+- These calls too always end. No bytes or numbers can make them panic, though for
+  `LayoutPrices.recommended` that's only tested.
 
 Proved of carrying on, for any stored bytes, in each of the nine pairs, signed or unsigned:
 - However the new numbers are batched, the stored bytes and then those that a finished writer has
@@ -267,16 +269,20 @@ Proved of carrying on, for any stored bytes, in each of the nine pairs, signed o
 - Starting always ends, and no bytes can make it panic. The compiler also checks that it allocates
   nothing.
 
-There are two exceptions. Memory can run out, and a reader panics once its input passes 2^63 bytes,
-as a `LayoutWriter` does at 2^63 numbers. Those limits are checked at run time, and the proofs take
-the checks on trust.
+The proofs of carrying on know only what you give `carry_on`. If you name the wrong layout, scheme or
+kind of number, or the file changes before you append, you can store wrong numbers with no error.
+
+All the rules about panics have two exceptions. Memory can run out, and a reader panics once its
+input passes 2^63 bytes, as a `LayoutWriter` does at 2^63 numbers. Those limits are checked at run
+time, and the proofs take the checks on trust.
 
 Only tested:
-- That the plain statement is the formats and layouts described above, and that `zigzag` numbers as
+- That the definition matches the formats and layouts described above, and that `zigzag` numbers as
   protobuf does. The tests use published and hand-worked examples, and a separate slow model on
   extreme, generated and damaged input.
-- That reading is strict by default in a reader's `new`, that plain lists of a multiple of four
-  numbers can be joined, how a tie in price is settled, and how an error is worded.
+- That readers, `encoding.decode` and `encoding.decode_signed` are strict by default.
+- That plain lists of a multiple of four numbers can be joined, how a tie in price is settled, and
+  how an error is worded.
 - That a reader's cost is linear when reads lag behind, and that it holds little when they keep up.
 - That a writer keeps no bytes that have been taken, that it stays fast when none are taken, and
   that a program that writes after `finish` doesn't compile.
