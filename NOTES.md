@@ -27,6 +27,8 @@
     sample in fewer than the recommended one.
 11. A writer that carries on never changes a stored byte, or hands one out again.
 12. By gaps, it never accepts a number that's less than the last stored one.
+13. The pair that's advised for a growing list can be carried on at any count, and no such pair
+    writes my sample in fewer bytes.
 
 ## Other rules
 - The formats are LEB128, VarU64, and groups of four whose numbers take 1, 2, 4 or 8 bytes.

@@ -443,6 +443,46 @@ pub fn signed_gaps_never_go_below_the_stored_list(
   given.all(n => n >= last)
 }
 
+// Rule 13. Whatever list the pair that's advised for growing has written, it can carry that on.
+pub fn the_advice_for_growing_never_gets_stuck(sample: [u64], numbers: [u64]) -> Bool {
+  claim result
+
+  encoding = price_layouts(sample).recommended()
+  stored = encoding.encode(numbers) catch _ { return true }
+  proof layout_format.spelling_is_read(encoding, true, stored, numbers)
+  refusal_of<u64>(encoding, stored) == :none_at_all
+}
+
+pub fn the_signed_advice_for_growing_never_gets_stuck(sample: [Int], numbers: [Int]) -> Bool {
+  claim result
+
+  encoding = price_layouts_signed(sample).recommended()
+  stored = encoding.encode_signed(numbers) catch _ { return true }
+  proof layout_format.spelling_is_read(encoding, true, stored, numbers)
+  refusal_of<Int>(encoding, stored) == :none_at_all
+}
+
+// That pair never refuses its sample, and any that writes it in fewer bytes can get stuck.
+pub fn no_pair_that_can_grow_beats_the_advice(other: Encoding, sample: [u64]) -> Bool {
+  claim succeeds and result
+
+  best = price_layouts(sample).recommended().encode(sample)
+  bytes = other.encode(sample) catch _ { return true }
+  one_number = other.encode([0])
+  proof layout_format.spelling_is_read<u64>(other, true, one_number, [0])
+  best.size <= bytes.size or refusal_of<u64>(other, one_number) != :none_at_all
+}
+
+pub fn no_pair_that_can_grow_beats_the_signed_advice(other: Encoding, sample: [Int]) -> Bool {
+  claim succeeds and result
+
+  best = price_layouts_signed(sample).recommended().encode_signed(sample)
+  bytes = other.encode_signed(sample) catch _ { return true }
+  one_number = other.encode_signed([0])
+  proof layout_format.spelling_is_read<Int>(other, true, one_number, [0])
+  best.size <= bytes.size or refusal_of<Int>(other, one_number) != :none_at_all
+}
+
 // `push` takes up to this many more bytes of the input.
 pub type Call = push(Size) | read(Read)
 pub type Read = next | next_signed | read_into | read_signed_into
