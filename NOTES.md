@@ -1,13 +1,5 @@
 # Notes
 
-## Open questions about the spec
-- Is it acceptable that a `:grouped` list can be carried on only if its count is a multiple of four?
-  The ticket for carrying on doesn't mention a short last group. Its control byte is already stored,
-  and says that each missing number takes one byte. So a larger one could be added only by changing
-  that byte, against rule 11, or by writing bytes that read as other numbers, against rules 1 and 9.
-  For now, starting from such a list fails with `ShortGroup`. Allowing it would take a writer that
-  rewrites the last group, or one that refuses large numbers until that group is full.
-
 ## Rules that must always hold
 1. Every integer that I write comes back exactly, including the extremes.
 2. Strict reading accepts only the bytes that the writer would write, so a list of numbers has one

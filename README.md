@@ -60,7 +60,8 @@ list, just drop its writer.
 ## Differences and gaps
 
 If each number is near the one before, as timestamps and sorted ids are, write the steps between
-them. An `Encoding` is a layout and a scheme, and `price_layouts` finds the best pair.
+them. An `Encoding` is a layout and a scheme, and `price_layouts` finds the best pair. If you'll
+add to the list once it's stored, ask for `recommended_for_growing()` in place of `recommended()`.
 
 ```stet
 import local/varints
@@ -131,7 +132,8 @@ step from the last stored one, and a `Fall`'s index counts the stored numbers to
 **A `:grouped` list can be carried on only if its count is a multiple of four.** Otherwise starting
 fails with `ShortGroup`, which has that `count`. The last control byte already gives the missing
 numbers one byte each, so a larger one couldn't be added without changing it. For a file that keeps
-growing, use `:continuation` or `:prefix`, even if the advice is `:grouped`.
+growing, ask for `price_layouts(sample).recommended_for_growing()`. That's the pair with the fewest
+bytes among those that can be carried on at any count, so it's never `:grouped`.
 
 ## Calls
 
@@ -167,6 +169,7 @@ All of those use the plain layout. These are for any layout:
 | `prices.bytes(encoding)` | Returns one pair's size, or none. |
 | `prices.for_layout(layout)` | Returns its `Prices`, whose `recommended()` is its best scheme, or none. |
 | `prices.recommended()` | Returns the best `Encoding`. A tie goes to plain, and then differences. |
+| `prices.recommended_for_growing()` | The same, among the pairs that can be carried on at any count. |
 | `LayoutWriter<u64>.new(encoding)` | Has `write`, `write_all`, `take_bytes`, `held_back` and `finish`. |
 | `LayoutWriter<u64>.carry_on(encoding, stored)` | Starts one after a stored list, or fails with an `Error` or a `ShortGroup`. |
 | `LayoutReader<u64>.new(encoding)` | Has `push`, `next`, `read_into`, `offset` and `finish`. |
@@ -268,6 +271,8 @@ Proved of carrying on, for any stored bytes, in each of the nine pairs, signed o
   ends in a short group. A writer that starts has nothing ready or held back.
 - Starting always ends, and no bytes can make it panic. The compiler also checks that it allocates
   nothing.
+- The pair that's recommended for growing accepts the sample, and can carry on any list that it has
+  written. Any pair that writes the sample in fewer bytes can't.
 
 The proofs of carrying on know only what you give `carry_on`. If you name the wrong layout, scheme or
 kind of number, or the file changes before you append, you can store wrong numbers with no error.

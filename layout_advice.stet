@@ -87,20 +87,34 @@ pub fn LayoutPrices.bytes(self, encoding: Encoding) -> Int? {
 }
 
 // The pair that takes the fewest bytes. A tie goes to plain, and then to differences, since it
-// takes any list. Within a layout, it's settled as `Prices.recommended` settles it.
+// takes any list. Within a layout, it's settled as `Prices.recommended` settles it. For a list
+// that will be carried on, use `recommended_for_growing`.
 pub fn LayoutPrices.recommended(self) -> Encoding {
   claim @bytes(result) is not none
   claim every other: Encoding {
     if @bytes(other) is some(size) { @bytes(result) is some(best) and best <= size }
   }
 
-  if @gaps is some(gaps) and gaps.fewest() < min(@plain.fewest(), @differences.fewest()) {
-    Encoding { layout: :gaps, scheme: gaps.recommended() }
-  } else if @differences.fewest() < @plain.fewest() {
-    Encoding { layout: :differences, scheme: @differences.recommended() }
-  } else {
-    Encoding { layout: :plain, scheme: @plain.recommended() }
-  }
+  @cheapest(prices => prices.recommended())
 }
 
-fn Prices.fewest(self) -> Int { @bytes(@recommended()) }
+// The pair that takes the fewest bytes, of those that `LayoutWriter.carry_on` accepts at any count.
+// Ties are settled as `recommended` settles them.
+pub fn LayoutPrices.recommended_for_growing(self) -> Encoding {
+  claim never panics
+
+  @cheapest(prices => if prices.continuation <= prices.prefix { :continuation } else { :prefix })
+}
+
+// The pair that takes the fewest bytes, if each layout uses the scheme that's chosen for it.
+fn LayoutPrices.cheapest(self, scheme_for: pure fn(Prices) -> Scheme) -> Encoding {
+  plain = @plain.bytes(scheme_for(@plain))
+  differences = @differences.bytes(scheme_for(@differences))
+  if @gaps is some(gaps) and gaps.bytes(scheme_for(gaps)) < min(plain, differences) {
+    Encoding { layout: :gaps, scheme: scheme_for(gaps) }
+  } else if differences < plain {
+    Encoding { layout: :differences, scheme: scheme_for(@differences) }
+  } else {
+    Encoding { layout: :plain, scheme: scheme_for(@plain) }
+  }
+}

@@ -61,7 +61,8 @@ pub fn LayoutWriter.new(encoding: Encoding) -> LayoutWriter<T> {
 
 // Starts at the end of a stored list, and hands out only the bytes to put after it. `stored` is the
 // whole list, which is read strictly and isn't kept. A grouped list can be carried on only if its
-// count is a multiple of four, so choose another scheme for a file that keeps growing.
+// count is a multiple of four, so for a file that keeps growing, use the pair that
+// `LayoutPrices.recommended_for_growing` gives.
 pub fn LayoutWriter.carry_on(encoding: Encoding, stored: [u8]) -> LayoutWriter<T>
     fails Error | ShortGroup {
   spec start = layout_format.start<T>(encoding, true, stored)

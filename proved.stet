@@ -447,7 +447,7 @@ pub fn signed_gaps_never_go_below_the_stored_list(
 pub fn the_advice_for_growing_never_gets_stuck(sample: [u64], numbers: [u64]) -> Bool {
   claim result
 
-  encoding = price_layouts(sample).recommended()
+  encoding = price_layouts(sample).recommended_for_growing()
   stored = encoding.encode(numbers) catch _ { return true }
   proof layout_format.spelling_is_read(encoding, true, stored, numbers)
   refusal_of<u64>(encoding, stored) == :none_at_all
@@ -456,7 +456,7 @@ pub fn the_advice_for_growing_never_gets_stuck(sample: [u64], numbers: [u64]) ->
 pub fn the_signed_advice_for_growing_never_gets_stuck(sample: [Int], numbers: [Int]) -> Bool {
   claim result
 
-  encoding = price_layouts_signed(sample).recommended()
+  encoding = price_layouts_signed(sample).recommended_for_growing()
   stored = encoding.encode_signed(numbers) catch _ { return true }
   proof layout_format.spelling_is_read(encoding, true, stored, numbers)
   refusal_of<Int>(encoding, stored) == :none_at_all
@@ -466,7 +466,7 @@ pub fn the_signed_advice_for_growing_never_gets_stuck(sample: [Int], numbers: [I
 pub fn no_pair_that_can_grow_beats_the_advice(other: Encoding, sample: [u64]) -> Bool {
   claim succeeds and result
 
-  best = price_layouts(sample).recommended().encode(sample)
+  best = price_layouts(sample).recommended_for_growing().encode(sample)
   bytes = other.encode(sample) catch _ { return true }
   one_number = other.encode([0])
   proof layout_format.spelling_is_read<u64>(other, true, one_number, [0])
@@ -476,7 +476,7 @@ pub fn no_pair_that_can_grow_beats_the_advice(other: Encoding, sample: [u64]) ->
 pub fn no_pair_that_can_grow_beats_the_signed_advice(other: Encoding, sample: [Int]) -> Bool {
   claim succeeds and result
 
-  best = price_layouts_signed(sample).recommended().encode_signed(sample)
+  best = price_layouts_signed(sample).recommended_for_growing().encode_signed(sample)
   bytes = other.encode_signed(sample) catch _ { return true }
   one_number = other.encode_signed([0])
   proof layout_format.spelling_is_read<Int>(other, true, one_number, [0])

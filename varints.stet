@@ -51,7 +51,8 @@ Fall is Shown {
 
 // A stored list can't be carried on, because it's grouped and its last group isn't full. That
 // group's control byte already gives the next numbers one byte each, so a larger one can't follow.
-// The stored bytes are good, and `count` is how many numbers they hold.
+// The stored bytes are good, and `count` is how many numbers they hold. The pair that
+// `LayoutPrices.recommended_for_growing` gives never fails in this way.
 pub data ShortGroup { count: Int }
 
 ShortGroup is Shown {

@@ -1,8 +1,20 @@
-import varints { LayoutWriter, price_layouts }
+import varints {
+  Encoding, Layout, LayoutPrices, LayoutWriter, Scheme, price_layouts, price_layouts_signed,
+}
+import ../kinds { Kind, Order, encodings, list_of, model_bytes }
+import ./samples { Sample }
 
 test "a file that follows the advice can have one timestamp added on each run" {
   timestamps = List.filled_by(100, i => u64(1_800_000_000_000 + 60_000 * i))
-  encoding = price_layouts(timestamps).recommended()
+  prices = price_layouts(timestamps)
+  expect prices.recommended() == Encoding { layout: :gaps, scheme: :grouped }
+  expect prices.bytes(prices.recommended()) == 231
+
+  encoding = prices.recommended_for_growing()
+  expect encoding == Encoding { layout: :differences, scheme: :continuation }
+  expect prices.bytes(encoding) == 303
+  expect prices.bytes(Encoding { layout: :gaps, scheme: :continuation }) == 303
+
   var file = List<u8>()
   for timestamp in timestamps {
     var writer = LayoutWriter<u64>.carry_on(encoding, file)
@@ -12,4 +24,41 @@ test "a file that follows the advice can have one timestamp added on each run" {
 
   expect file.size == 303
   expect encoding.decode(file) == timestamps
+}
+
+test "where grouped is smallest, a growing list gets the next best pair" {
+  (prices, layout, scheme, size) = each(
+    (price_layouts([200, 60200, 120200, 180200]), Layout.gaps, Scheme.prefix, 10),
+    (price_layouts([60000, 20000, 60000, 20000]), Layout.plain, Scheme.continuation, 12),
+    (price_layouts_signed([-30000, 30000, -30000, 100]), Layout.plain, Scheme.prefix, 10),
+  )
+
+  expect prices.recommended().scheme == :grouped
+  expect prices.recommended_for_growing() == Encoding { layout, scheme }
+  expect prices.bytes(Encoding { layout, scheme }) == size
+}
+
+test "an empty sample gets plain with continuation" {
+  prices = each(price_layouts([]), price_layouts_signed([]))
+  expect prices.recommended_for_growing() == Encoding { layout: :plain, scheme: :continuation }
+}
+
+fn model_size<T: Kind>(encoding: Encoding, sample: [T]) -> Int? {
+  model_bytes(encoding, sample).size catch _ { none }
+}
+
+fn check_advice<T: Kind>(prices: LayoutPrices, sample: [T]) {
+  growing = encodings().filter(encoding => encoding.scheme != :grouped)
+  fewest = growing.filter_map(encoding => model_size(encoding, sample)).min()
+  expect growing.first_where(encoding => model_size(encoding, sample) == fewest)
+    == prices.recommended_for_growing()
+}
+
+test "of the pairs that can grow, the advice is the first that writes the fewest bytes" (
+  sample: Sample,
+  order: Order,
+) {
+  (unsigned, signed) = (list_of<u64>(sample, order), list_of<Int>(sample, order))
+  check_advice(price_layouts(unsigned), unsigned)
+  check_advice(price_layouts_signed(signed), signed)
 }
