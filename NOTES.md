@@ -21,6 +21,8 @@
 12. By gaps, it never accepts a number that's less than the last stored one.
 13. The pair that's advised for a growing list can be carried on at any count, and no such pair
     writes my sample in fewer bytes.
+14. Cutting where I'm told leaves bytes that can be carried on, and every whole number is either in
+    them or handed back to me.
 
 ## Other rules
 - The formats are LEB128, VarU64, and groups of four whose numbers take 1, 2, 4 or 8 bytes.
@@ -76,4 +78,5 @@
 - By differences or gaps, the first new number is a step from the last stored one, and a fall's index
   counts the stored numbers too.
 - A writer that carries on starts with nothing ready or held back, so finishing at once gives nothing.
-- Starting takes time that's linear in the stored bytes, and no memory that grows with them.
+- Starting, or finding where to cut, takes time that's linear in the stored bytes, and no memory that
+  grows with them.

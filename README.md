@@ -135,6 +135,40 @@ numbers one byte each, so a larger one couldn't be added without changing it. Fo
 growing, ask for `price_layouts(sample).recommended_for_growing()`. That's the pair with the fewest
 bytes among those that can be carried on at any count, so it's never `:grouped`.
 
+## Mending a cut end
+
+If a crash cuts an append short, starting from that file may fail as `:truncated`. `Cut.find` says
+where to cut it, in any pair. Don't cut at the error's `offset`, which is wrong under `:grouped`.
+
+```stet
+import local/varints
+
+fn main() {
+  encoding = varints.Encoding { layout: :gaps, scheme: :grouped }
+  var file = encoding.encode([10, 20, 20, 320, 321, 1000])
+  file.truncate(file.size - 1)  // The 1000 is now cut short.
+
+  cut = varints.Cut<u64>.find(encoding, file)
+  Console.print("{cut.size} bytes, {cut.count} numbers, {cut.after}")  // 6 bytes, 4 numbers, [321]
+  var writer = varints.LayoutWriter<u64>.carry_on(encoding, file[..cut.size])
+  writer.write_all(cut.after)  // Without this, the 321 would be lost.
+  writer.write(1000)
+  file.truncate(cut.size)
+  file.extend(writer.finish())
+  Console.print("{encoding.decode(file)}")  // [10, 20, 20, 320, 321, 1000]
+}
+```
+
+`size` is that of the longest front that can be carried on, which may be all of the bytes, and
+`count` is how many numbers it holds. `after` has the whole numbers that lie beyond it: at most
+three, and none except under `:grouped`. Good bytes that end in a short group are treated in the same
+way. If strict reading finds padding or an overflow, you get its `Error` and no place. The time is
+linear, and no memory grows with the bytes.
+
+Once you cut a file, the numbers in `after` are only in memory, and a crash before the append loses
+them. So if there are any, it's safer to replace the whole file, as `io.update` does. And as with
+starting, give the right layout, scheme and kind, or you may be told to cut good bytes.
+
 ## Calls
 
 | Call | What it does |
@@ -172,10 +206,12 @@ All of those use the plain layout. These are for any layout:
 | `prices.recommended_for_growing()` | The same, among the pairs that can be carried on at any count. |
 | `LayoutWriter<u64>.new(encoding)` | Has `write`, `write_all`, `take_bytes`, `held_back` and `finish`. |
 | `LayoutWriter<u64>.carry_on(encoding, stored)` | Starts one after a stored list, or fails with an `Error` or a `ShortGroup`. |
+| `Cut<u64>.find(encoding, stored)` | Returns the `size` to cut to, the `count` before it and the numbers `after` it, or fails with an `Error`. |
 | `LayoutReader<u64>.new(encoding)` | Has `push`, `next`, `read_into`, `offset` and `finish`. |
 
 For `Int`, use `encoding.encode_signed`, `encoding.decode_signed`, `price_layouts_signed`,
-`LayoutWriter<Int>` and `LayoutReader<Int>`. Mixing kinds in one of those two doesn't compile.
+`Cut<Int>`, `LayoutWriter<Int>` and `LayoutReader<Int>`. Mixing kinds in a writer or a reader of
+those types doesn't compile.
 
 An `Error` has the bad number's byte `offset` and its `index`, both from 0 in the whole input, and a
 `problem`: `:truncated`, `:padded`, `:overflow` or, from `finish`, `:unread`. Reading is strict

@@ -152,6 +152,9 @@ inline fn Decoder.next_start(self, bytes: [u8]) -> Size {
   if is_at_control { @at + 1 } else { @at }
 }
 
+// Whether the numbers so far end in a short group, which a writer can't carry on from.
+inline fn Decoder.is_inside_group(self) -> Bool { @scheme == :grouped and @count % group_size != 0 }
+
 // Fails unless the input may end here. It's for when `next` has returned none.
 fn Decoder.check_end(self, bytes: [u8]) fails Error {
   spec here = @progress(bytes)

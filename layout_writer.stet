@@ -62,7 +62,8 @@ pub fn LayoutWriter.new(encoding: Encoding) -> LayoutWriter<T> {
 // Starts at the end of a stored list, and hands out only the bytes to put after it. `stored` is the
 // whole list, which is read strictly and isn't kept. A grouped list can be carried on only if its
 // count is a multiple of four, so for a file that keeps growing, use the pair that
-// `LayoutPrices.recommended_for_growing` gives.
+// `LayoutPrices.recommended_for_growing` gives. If bytes are truncated or end in a short group,
+// `Cut.find` says how much of them can be carried on.
 pub fn LayoutWriter.carry_on(encoding: Encoding, stored: [u8]) -> LayoutWriter<T>
     fails Error | ShortGroup {
   spec start = layout_format.start<T>(encoding, true, stored)
@@ -89,7 +90,7 @@ pub fn LayoutWriter.carry_on(encoding: Encoding, stored: [u8]) -> LayoutWriter<T
   proof layout_format.reading_ends_after_numbers(start)
   decoder.check_end(stored)
   count = decoder.count
-  if encoding.scheme == :grouped and count % group_size != 0 { fail ShortGroup { count } }
+  if decoder.is_inside_group() { fail ShortGroup { count } }
   LayoutWriter { steps: Writer.new(encoding.scheme), chain, count }
 }
 

@@ -16,6 +16,7 @@ part advice
 part layout_writer
 part layout_reader
 part layout_advice
+part cutting
 part proofs/decoding
 
 import ./format { Backlog, Cursor, Progress }
@@ -72,7 +73,8 @@ pub type Problem =
   | unread     // `Reader.finish` found a whole number that its caller hadn't taken.
 
 // `offset` is where the bad number's own bytes start, after any control byte, and `index` counts
-// the numbers before it. Both count from 0, at the start of the whole input.
+// the numbers before it. Both count from 0, at the start of the whole input. To mend bytes that are
+// truncated, cut them where `Cut.find` says, and not at `offset`.
 pub data Error { problem: Problem, offset: Int, index: Int }
 
 Error is Shown {

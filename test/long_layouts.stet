@@ -1,7 +1,7 @@
 // Runs ten million numbers through each layout's writer and reader, in the ways that would take
 // hours, and not seconds, if a call's cost grew with the bytes that are waiting.
 import random
-import varints { Encoding, Error, Layout, LayoutReader, LayoutWriter, Scheme }
+import varints { Cut, Encoding, Error, Layout, LayoutReader, LayoutWriter, Scheme }
 
 fn check(is_right: Bool, what: Str) {
   if not is_right { panic("{what} went wrong") }
@@ -27,6 +27,14 @@ fn write_in_two_runs(encoding: Encoding, numbers: [u64]) -> List<u8> {
   var writer = LayoutWriter<u64>.carry_on(encoding, stored)
   writer.write_all(numbers[stored_count..])
   stored + writer.finish()
+}
+
+// Loses the last byte, cuts where it's told, and gives the later numbers again.
+fn mend(encoding: Encoding, bytes: [u8], numbers: [u64]) -> List<u8> {
+  cut = Cut<u64>.find(encoding, bytes[..bytes.size - 1])
+  var writer = LayoutWriter<u64>.carry_on(encoding, bytes[..cut.size])
+  writer.write_all(cut.after + numbers.last_items(1))
+  bytes[..cut.size] + writer.finish()
 }
 
 // Each piece has several numbers, and only one is taken, so the reader falls far behind.
@@ -67,6 +75,7 @@ fn main() {
       bytes = write(encoding, numbers)
       check(bytes == encoding.encode(numbers), "writing {encoding}")
       check(bytes == write_in_two_runs(encoding, numbers), "carrying on {encoding}")
+      check(bytes == mend(encoding, bytes, numbers), "mending {encoding}")
       check(bytes.size == prices.bytes(encoding), "pricing {encoding}")
       check(read(encoding, bytes) == numbers, "reading {encoding}")
     }
