@@ -310,7 +310,14 @@ Proved of carrying on, for any stored bytes, in each of the nine pairs, signed o
 - The pair that's recommended for growing accepts the sample, and can carry on any list that it has
   written. Any pair that writes the sample in fewer bytes can't.
 
-The proofs of carrying on know only what you give `carry_on`. If you name the wrong layout, scheme or
+Proved of `Cut.find`, for any stored bytes, in each of the nine pairs, signed or unsigned:
+- The first `size` bytes can be carried on, and no longer front can.
+- They hold `count` numbers. Those and then `after` are all the numbers that a strict reader gets
+  from the stored bytes. `after` has at most three, and none except under `:grouped`.
+- It fails just when strict reading finds padding or an overflow, and with the same error.
+- It always ends, and no bytes can make it panic.
+
+These proofs know only what you give `carry_on` or `Cut.find`. If you name the wrong layout, scheme or
 kind of number, or the file changes before you append, you can store wrong numbers with no error.
 
 All the rules about panics have two exceptions. Memory can run out, and a reader panics once its
@@ -329,4 +336,5 @@ Only tested:
   that a program that writes after `finish` doesn't compile.
 - That a layout's writer and reader stay fast when bytes pile up, or when an overflow is read again
   and again, and that mixing signed and unsigned numbers in one doesn't compile.
-- That carrying on starts quickly from a long list, and how a `ShortGroup` is worded.
+- That carrying on and `Cut.find` are quick on a long list, and how a `ShortGroup` is worded.
+- That a list that's cut at any byte can be mended, and then finished as if it never had been.

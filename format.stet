@@ -105,6 +105,13 @@ pub spec fn Cursor.last(self) -> Cursor {
   if @scan() is :number(_, _) { @next().last() } else { self }
 }
 
+// Moves past the first `count` of them.
+pub spec fn Cursor.skipped(self, count: Int) -> Cursor {
+  decreases count
+
+  if count <= 0 { self } else { @next().skipped(count - 1) }
+}
+
 // Whether reading on from here gives these numbers, and then does what reading from `later` does.
 pub spec fn Cursor.leads_to(self, later: Cursor, numbers: [u64]) -> Bool {
   @numbers() == numbers + later.numbers() and @last() == later.last()

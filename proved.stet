@@ -1,13 +1,14 @@
 // Laws that relate several of the package's calls. Users can't import this file.
 part proofs/pieces, proofs/batches, proofs/layout_batches, proofs/layout_pieces, proofs/carrying_on
+part proofs/cutting
 
 import ./format { Backlog, Progress }
 import ./layout_format { Draft, Reading }
 import ./steps { Chain, Integer }
 import ./varints {
-  price_layouts, price_layouts_signed, Encoding, Fall, LayoutReader, LayoutWriter, Error, Reader,
-  Scheme, ShortGroup, Strictness, Writer, decode, decode_signed, encode, encode_signed, price,
-  price_signed, unzigzag, zigzag,
+  price_layouts, price_layouts_signed, Cut, Encoding, Fall, LayoutReader, LayoutWriter, Error,
+  Reader, Scheme, ShortGroup, Strictness, Writer, decode, decode_signed, encode, encode_signed,
+  price, price_signed, unzigzag, zigzag,
 }
 
 // Rule 1 of NOTES.md. A law that returns a Bool makes the real calls, and is proved to be true.
@@ -481,6 +482,29 @@ pub fn no_pair_that_can_grow_beats_the_signed_advice(other: Encoding, sample: [I
   one_number = other.encode_signed([0])
   proof layout_format.spelling_is_read<Int>(other, true, one_number, [0])
   best.size <= bytes.size or refusal_of<Int>(other, one_number) != :none_at_all
+}
+
+// Rule 14.
+pub fn cutting_loses_nothing(encoding: Encoding, stored: [u8]) -> Bool {
+  claim result
+
+  cut_loses_nothing<u64>(encoding, stored) and cut_loses_nothing<Int>(encoding, stored)
+}
+
+// No more is cut off than has to be.
+pub fn no_longer_front_can_be_carried_on(encoding: Encoding, stored: [u8], size: Size) -> Bool {
+  require size <= stored.size
+
+  claim result
+
+  cut_keeps_front<u64>(encoding, stored, size) and cut_keeps_front<Int>(encoding, stored, size)
+}
+
+// There's no place to cut just when strict reading finds padding or an overflow.
+pub fn only_bad_numbers_leave_no_place_to_cut(encoding: Encoding, stored: [u8]) -> Bool {
+  claim result
+
+  cut_fails_as_reading<u64>(encoding, stored) and cut_fails_as_reading<Int>(encoding, stored)
 }
 
 // `push` takes up to this many more bytes of the input.

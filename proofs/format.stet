@@ -52,6 +52,33 @@ pub proof fn only_spelling_is_read(cursor: Cursor) {
   }
 }
 
+// Whatever comes later, the bytes that strict reading has used by the end of a group are the
+// spelling of the numbers so far.
+pub proof fn front_is_spelled(cursor: Cursor, count: Int) {
+  require cursor.is_strict, cursor.rest.size <= Size.max_items()
+  require cursor.codes.size < group_size, cursor.codes.size == held_count(cursor.scheme, count)
+  require 0 <= count <= cursor.numbers().size
+  decreases count
+
+  spec front = cursor.numbers()[..count]
+  claim cursor.has_codes_of(front)
+  claim cursor.rest
+    == spelling_in(cursor.scheme, front, cursor.codes.size) + cursor.skipped(count).rest
+
+  if count > 0 {
+    here = cursor.opened()
+    match cursor.scheme {
+      :continuation => continuation.only_spelling_is_scanned(here.rest)
+      :prefix => prefix.only_spelling_is_scanned(here.rest)
+      :grouped => grouped.only_spelling_is_scanned(here.rest, here.codes[0])
+    }
+
+    front_is_spelled(cursor.next(), count - 1)
+    prove front[1..] == cursor.next().numbers()[..count - 1]
+    prove here.has_codes_of(front)
+  }
+}
+
 // The grouped scheme can be written a group at a time.
 pub proof fn group_is_spelled(numbers: [u64], group: [u64]) {
   require numbers.size > 0, group == numbers[..min(group_size, numbers.size)]

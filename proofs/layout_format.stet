@@ -106,6 +106,35 @@ pub proof fn only_spelling_is_read<T: Integer>(encoding: Encoding, bytes: [u8]) 
   format.only_spelling_is_read(here.progress.cursor)
 }
 
+// The numbers that are read are those of the first steps, however the bytes end.
+proof fn first_steps_are_read<T: Integer>(here: Reading<T>) {
+  decreases here.progress.cursor.rest.size
+
+  spec (numbers, steps) = (here.numbers(), here.progress.cursor.numbers())
+  claim numbers.size <= steps.size and here.chain.steps(numbers) == steps[..numbers.size]
+
+  if here.number() is not none { first_steps_are_read(here.next()) }
+}
+
+// Whatever comes later, the bytes up to the end of a group are the spelling of the numbers so far.
+pub proof fn front_is_spelled<T: Integer>(encoding: Encoding, bytes: [u8], count: Int) {
+  spec here = start<T>(encoding, true, bytes)
+
+  require bytes.size <= Size.max_items()
+  require 0 <= count <= here.numbers().size, format.held_count(encoding.scheme, count) == 0
+
+  spec front = here.numbers()[..count]
+  claim here.chain.allows_all(front)
+  claim bytes
+    == format.spelling(encoding.scheme, here.chain.steps(front))
+      + here.progress.cursor.skipped(count).rest
+
+  only_steps_are_read(here)
+  first_steps_are_read(here)
+  prove here.chain.steps(front) == here.progress.cursor.numbers()[..count]
+  format.front_is_spelled(here.progress.cursor, count)
+}
+
 // More bytes can end a wait, but can't change a number or a refusal.
 pub proof fn more_keeps_next<T: Integer>(here: Reading<T>, more: [u8]) {
   require here.progress.cursor.scan() != :short
