@@ -1,0 +1,19 @@
+import server/scenarios { CommandResult, check_concurrent, read_file_bytes, run_command }
+import ../kinds { hex }
+
+// Runs a test's commands on a machine whose file `list` starts with these bytes.
+fn with_list(stored: [u8], scene: fn()) {
+  files: [(Str, [u8])] = [("list", stored)]
+  scenarios.run(main, autostart: false, files: files, scene)
+}
+
+test "two runs at once act as if one ran after the other" with scenarios {
+  with_list(hex("e8 07 05"), () => check_concurrent("list 1010", "list 1020"))
+}
+
+test "a cut end is mended" with scenarios {
+  with_list(hex("e8 07 05 85"), () => {
+    expect run_command("list 1010") == CommandResult {}
+    expect read_file_bytes("list") == hex("e8 07 05 05")
+  })
+}
