@@ -23,6 +23,7 @@
     writes my sample in fewer bytes.
 14. Cutting where I'm told leaves bytes that can be carried on, and every whole number is either in
     them or handed back to me.
+15. The package touches no file, and needs no grant or trust from its users. Only a demo may.
 
 ## Other rules
 - The formats are LEB128, VarU64, and groups of four whose numbers take 1, 2, 4 or 8 bytes.

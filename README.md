@@ -98,7 +98,7 @@ demo/layouts.stet is a longer example, with each layout's best scheme and a list
 **Bytes that were written separately by differences or gaps can't be joined, in any scheme.** The
 second list's first number would be read as a step, so you can get wrong numbers with no error. Give
 all the batches to one `LayoutWriter`, or [carry on the stored list](#carrying-on-a-stored-list), as
-demo/carrying_on.stet does. The bytes don't record their layout either.
+demo/appending.stet does. The bytes don't record their layout either.
 
 Writing by gaps fails with a `Fall`, whose `index` is that of the first number that's less than the
 one before, from 0 in the whole list. A writer refuses that whole batch, and carries on as if it had
@@ -114,7 +114,7 @@ import local/varints
 
 fn main() {
   encoding = varints.Encoding { layout: :gaps, scheme: :continuation }
-  var file = encoding.encode([1000, 1005])
+  var file = encoding.encode([1000, 1005])  // A real file needs a lock, as below.
   var writer = varints.LayoutWriter<u64>.carry_on(encoding, file)  // This fails on bad bytes.
   writer.write(1010)
   file.extend(writer.finish())
@@ -122,7 +122,15 @@ fn main() {
 }
 ```
 
-demo/carrying_on.stet is a longer example, with several runs, a fall and a damaged file.
+**On a real file, hold a lock from your read to your append, and start afresh for a retry.** The new
+bytes are steps from what you read. If another run appends in between, or you append the same bytes
+twice, the file can read as numbers that nobody gave, with no error. So to retry, take the lock, read
+the file again and make a new writer. The failed try may have stored some or all of its numbers, so
+look for them first if a repeat would matter.
+
+demo/appending.stet is the example to copy for a file. It holds a lock, by `io.open_appender`, and
+[mends a cut end](#mending-a-cut-end). The package itself touches no file. demo/carrying_on.stet
+works in memory, with several runs, a fall and damaged bytes.
 
 Give the layout, the scheme and the kind of number that the list was written with, since its bytes
 don't record them. Starting reads them strictly, in linear time and with no memory of its own, and
@@ -338,3 +346,5 @@ Only tested:
   and again, and that mixing signed and unsigned numbers in one doesn't compile.
 - That carrying on and `Cut.find` are quick on a long list, and how a `ShortGroup` is worded.
 - That a list that's cut at any byte can be mended, and then finished as if it never had been.
+- That runs of demo/appending.stet take turns, and that after a kill, a disk error or a power cut
+  that tears no write, a retry stores only numbers that were given.

@@ -64,6 +64,10 @@ pub fn LayoutWriter.new(encoding: Encoding) -> LayoutWriter<T> {
 // count is a multiple of four, so for a file that keeps growing, use the pair that
 // `LayoutPrices.recommended_for_growing` gives. If bytes are truncated or end in a short group,
 // `Cut.find` says how much of them can be carried on.
+//
+// Careful: the new bytes are right only straight after `stored`, and anywhere else may read as
+// wrong numbers. So hold a lock on a file from the read to the append, and start afresh for a
+// retry.
 pub fn LayoutWriter.carry_on(encoding: Encoding, stored: [u8]) -> LayoutWriter<T>
     fails Error | ShortGroup {
   spec start = layout_format.start<T>(encoding, true, stored)

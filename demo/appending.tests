@@ -1,3 +1,4 @@
+import tasks
 import server/scenarios { CommandResult, check_concurrent, read_file_bytes, run_command }
 import ../kinds { hex }
 
@@ -7,8 +8,57 @@ fn with_list(stored: [u8], scene: fn()) {
   scenarios.run(main, autostart: false, files: files, scene)
 }
 
+fn stored_numbers() -> List<u64> {
+  encoding.decode(read_file_bytes("list") else panic("the file is never removed"))
+}
+
 test "two runs at once act as if one ran after the other" with scenarios {
   with_list(hex("e8 07 05"), () => check_concurrent("list 1010", "list 1020"))
+}
+
+test "whichever run comes first, only the numbers that were given are stored" with scenarios {
+  with_list(hex("e8 07 05"), () => {
+    results = simulate(only: [], () => tasks.map([1010, 1020], n => run_command("list {n}")))
+    expect results[1] == CommandResult {}
+    if results[0].exit_code == 0 {
+      expect stored_numbers() == [1000, 1005, 1010, 1020]
+    } else {
+      expect results[0].stderr == "error: number 3 is less than the one before it\n"
+      expect stored_numbers() == [1000, 1005, 1020]
+    }
+  })
+}
+
+test "a missing file is an empty list" with scenarios {
+  with_list([], () => {
+    expect run_command("new 1000 1005") == CommandResult {}
+    expect read_file_bytes("new") == hex("e8 07 05")
+  })
+}
+
+test "a fall or a bad number leaves the file as it was" with scenarios {
+  (stored, command, complaint) = each(
+    ("e8 07 05 85", "list 1010 1009", "number 3 is less than the one before it"),
+    ("e8 07 85 00 05", "list 1010", "number 1, at byte 2, takes more bytes than it needs"),
+  )
+
+  with_list(hex(stored), () => {
+    expect run_command(command) == CommandResult { exit_code: 1, stderr: "error: {complaint}\n" }
+    expect read_file_bytes("list") == hex(stored)
+  })
+}
+
+test "whatever stops a run, a retry stores only numbers that were given" with scenarios {
+  with_list(hex(each("e8 07 05", "e8 07 05 85")), () => {
+    // A torn write can leave zeros, which read as numbers. Only a checksum could tell.
+    first = simulate(except: [:torn_power_loss], () => run_command("list 70000"))
+    if first.exit_code != 0 { expect run_command("list 70000") == CommandResult {} }
+
+    // A run can be stopped once its number is stored, and then the retry stores that again.
+    numbers = stored_numbers()
+    expect numbers == [1000, 1005, 70_000]
+      or (first.exit_code != 0 and numbers == [1000, 1005, 70_000, 70_000])
+  })
 }
 
 test "a cut end is mended" with scenarios {

@@ -1,5 +1,5 @@
 // Adds timestamps to a stored list on each of several runs. A list stands in for the file, and is
-// only ever appended to.
+// only ever appended to. A real file needs a lock too, as appending.stet shows.
 import varints { Encoding, LayoutWriter }
 
 // Not `:grouped`, which can't be carried on once a run has left a short group.
