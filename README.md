@@ -175,7 +175,8 @@ linear, and no memory grows with the bytes.
 
 Once you cut a file, the numbers in `after` are only in memory, and a crash before the append loses
 them. So if there are any, it's safer to replace the whole file, as `io.update` does. And as with
-starting, give the right layout, scheme and kind, or you may be told to cut good bytes.
+starting, give the right layout, scheme and kind, or you may be told to cut good bytes. A cut is
+the only damage that this mends. Changed or zeroed bytes [take a checksum](#damage) to catch.
 
 ## Calls
 
@@ -226,8 +227,16 @@ An `Error` has the bad number's byte `offset` and its `index`, both from 0 in th
 unless you pass `:lenient` to a `decode` or a reader's `new`. That accepts padding, but never
 overflow.
 
+## Damage
+
 No scheme stores a count, so input that's cut between two numbers can read as a shorter list, with
 no error. If you need to notice that, send the count or the size too.
+
+**Bytes that are changed or zeroed can read as other numbers, and catching that takes a checksum.**
+The count and the size may not change. By gaps under `:prefix`, f9 03 e8 05 f9 01 2c is
+`[1000, 1005, 1305]`. If a power cut zeroes the last byte, it reads as `[1000, 1005, 1261]`, with no
+error. The package stores no checksum, so keep your own, and check it before you read, cut or carry
+on.
 
 ## Schemes
 

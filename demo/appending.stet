@@ -1,5 +1,6 @@
 // Adds numbers to the list in a real file, which is made if it's missing. Runs at the same time
-// take turns, and each mends any end that a crash has cut short.
+// take turns, and each mends any end that a crash has cut short. It keeps no checksum, so it can't
+// notice bytes that were changed, or that a power cut has zeroed.
 //
 //     stet run demo/appending.stet -- FILE NUMBER...
 import cli

@@ -55,6 +55,12 @@ test "a gap past the largest number is reported ahead of a later problem, and at
   expect numbers == [u64.max_value() - 1, u64.max_value()]
 }
 
+test "a zeroed byte can read as another number, with the same count and size" {
+  encoding = Encoding { layout: :gaps, scheme: :prefix }
+  expect encoding.decode(hex("f9 03 e8 05 f9 01 2c")) == [1000, 1005, 1305]
+  expect encoding.decode(hex("f9 03 e8 05 f9 01 00")) == [1000, 1005, 1261]
+}
+
 test "a gap that's padded and too large is padded, unless reading is lenient" {
   bytes = hex("ff ff ff ff ff ff ff ff ff 01 81 00")
   padded = Error { problem: :padded, offset: 10, index: 1 }
