@@ -26,7 +26,7 @@
 15. The package touches no file, and needs no grant or trust from its users. Only a demo may.
 
 ## Other rules
-- The formats are LEB128, VarU64, and groups of four whose numbers take 1, 2, 4 or 8 bytes.
+- The formats are unsigned LEB128, VarU64, and groups of four whose numbers take 1, 2, 4 or 8 bytes.
 - Numbers have 64 bits, signed or unsigned.
 - Reading is strict by default. Lenient reading accepts padding, and nothing else.
 - No scheme stores a count, since the bytes must remain plain LEB128 and VarU64. So input that's cut

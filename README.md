@@ -242,9 +242,12 @@ on.
 
 | Scheme | Format | A number takes | Best for numbers such as |
 |-|-|-|-|
-| `:continuation` | LEB128, as in protobuf. Each byte has seven bits, lowest first, and its top bit says that more follow. | 1 to 10 bytes | 256 to 16,383 |
+| `:continuation` | Unsigned LEB128, as in protobuf. Each byte has seven bits, lowest first, and its top bit says that more follow. Signed numbers match protobuf's `sint64`, and neither its `int64` nor signed LEB128. | 1 to 10 bytes | 256 to 16,383 |
 | `:prefix` | VarU64. A first byte below 248 is the number. 248 to 255 say that 1 to 8 bytes follow, highest first. | 1 to 9 bytes | 128 to 247 |
 | `:grouped` | A control byte has two bits for each of four numbers, lowest first, for 1, 2, 4 or 8 bytes, also lowest first. The last group may be short, and its unused bits are 0. | 1¼ to 8¼ bytes | 16,384 to 65,535 |
+
+**Signed LEB128 and protobuf's `int64` can read as wrong numbers, with no error.** An assembler writes
+signed `[1, -1, 2, 63]` as 01 7f 02 3f, which `decode_signed` reads as `[-1, -64, 1, -32]`.
 
 Finished grouped bytes, from `encode` or from a writer, can't be added to after a short group, and
 reading may not notice: the bytes for `[1]` and then those for `[2]` are read as `[1, 0, 2]`. To
@@ -343,8 +346,8 @@ time, and the proofs take the checks on trust.
 
 Only tested:
 - That the definition matches the formats and layouts described above, and that `zigzag` numbers as
-  protobuf does. The tests use published and hand-worked examples, and a separate slow model on
-  extreme, generated and damaged input.
+  protobuf's `sint64` does, unlike its `int64` or signed LEB128. The tests use published and
+  hand-worked examples, and a separate slow model on extreme, generated and damaged input.
 - That readers, `encoding.decode` and `encoding.decode_signed` are strict by default.
 - That plain lists of a multiple of four numbers can be joined, how a tie in price is settled, and
   how an error is worded.

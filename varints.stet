@@ -29,7 +29,7 @@ import ./steps { Chain, Integer }
 
 // The bytes don't say which scheme wrote them, so store its `name` if their reader won't know.
 pub type Scheme =
-  | continuation  // LEB128: seven bits in each byte, and a bit that says whether more follow.
+  | continuation  // Unsigned LEB128: seven bits in each byte, and one that says if more follow.
   | prefix        // VarU64: the first byte is a number below 248, or says how many bytes follow.
   | grouped       // One control byte says whether each of the next four takes 1, 2, 4 or 8 bytes.
 
@@ -91,6 +91,7 @@ Error is Shown {
 }
 
 // Numbers 0, -1, 1, -2 and so on as 0, 1, 2, 3. It's how every scheme writes a signed number.
+// That matches protobuf's sint64, and neither its int64 nor signed LEB128.
 pub inline fn zigzag(n: Int) -> u64 { (u64.wrap(n) <<% 1) ^ u64.wrap(n >> 63) }
 
 // Undoes `zigzag`.
