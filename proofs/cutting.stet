@@ -32,7 +32,6 @@ fn cut_keeps_front<T: Integer>(encoding: Encoding, stored: [u8], size: Size) -> 
   prove front.pushed(stored[size..]) == start
   proof layout_format.more_keeps_numbers(front, stored[size..])
   proof layout_format.only_spelling_is_read<T>(encoding, stored[..size])
-  prove early + numbers[early.size..cut.count] == numbers[..cut.count]
   proof layout_format.spellings_join(encoding, early, numbers[early.size..cut.count])
   size <= cut.size
 }
