@@ -219,8 +219,8 @@ All of those use the plain layout. These are for any layout:
 | `LayoutReader<u64>.new(encoding)` | Has `push`, `next`, `read_into`, `offset` and `finish`. |
 
 For `Int`, use `encoding.encode_signed`, `encoding.decode_signed`, `price_layouts_signed`,
-`Cut<Int>`, `LayoutWriter<Int>` and `LayoutReader<Int>`. Mixing kinds in a writer or a reader of
-those types doesn't compile.
+`Cut<Int>`, `LayoutWriter<Int>` and `LayoutReader<Int>`. Mixing kinds in one of the last two doesn't
+compile.
 
 An `Error` has the bad number's byte `offset` and its `index`, both from 0 in the whole input, and a
 `problem`: `:truncated`, `:padded`, `:overflow` or, from `finish`, `:unread`. Reading is strict
@@ -235,8 +235,7 @@ no error. If you need to notice that, send the count or the size too.
 **Bytes that are changed or zeroed can read as other numbers, and catching that takes a checksum.**
 The count and the size may not change. By gaps under `:prefix`, f9 03 e8 05 f9 01 2c is
 `[1000, 1005, 1305]`. If a power cut zeroes the last byte, it reads as `[1000, 1005, 1261]`, with no
-error. The package stores no checksum, so keep your own, and check it before you read, cut or carry
-on.
+error. The package stores no checksum, so keep one of your own beside the bytes.
 
 ## Schemes
 
@@ -327,8 +326,8 @@ Proved of carrying on, for any stored bytes, in each of the nine pairs, signed o
   ends in a short group. A writer that starts has nothing ready or held back.
 - Starting always ends, and no bytes can make it panic. The compiler also checks that it allocates
   nothing.
-- The pair that's recommended for growing accepts the sample, and can carry on any list that it has
-  written. Any pair that writes the sample in fewer bytes can't.
+- The pair that's recommended for growing accepts the sample, and every list that it writes can be
+  carried on. That isn't so of any pair that writes the sample in fewer bytes.
 
 Proved of `Cut.find`, for any stored bytes, in each of the nine pairs, signed or unsigned:
 - The first `size` bytes can be carried on, and no longer front can.
