@@ -35,7 +35,7 @@ pub fn every_signed_list_comes_back(
   decode_signed(scheme, bytes, strictness) == numbers
 }
 
-// Rule 2.
+// Rule 1. Strict reading accepts just one spelling.
 pub proof fn a_list_has_one_spelling(scheme: Scheme, bytes: [u8]) {
   claim if decode(scheme, bytes) returns numbers { encode(scheme, numbers) == bytes }
   claim if decode_signed(scheme, bytes) returns numbers { encode_signed(scheme, numbers) == bytes }
@@ -45,7 +45,7 @@ pub proof fn a_list_has_one_spelling(scheme: Scheme, bytes: [u8]) {
   prove cursor.numbers().map(unzigzag).map(zigzag) == cursor.numbers()
 }
 
-// Rule 3. However a reader is fed and read, it ends as `decode` does on the whole input.
+// Rule 1. However a reader is fed and read, it ends as `decode` does on the whole input.
 pub fn pieces_change_nothing(
   scheme: Scheme,
   strictness: Strictness,
@@ -64,7 +64,7 @@ pub fn pieces_change_nothing(
   taken == numbers
 }
 
-// Rule 4. A strict error points just past the good numbers, and any control byte after them.
+// Rule 3. A strict error points just past the good numbers, and any control byte after them.
 pub fn an_error_is_where_the_good_numbers_end(scheme: Scheme, bytes: [u8], calls: [Call]) -> Bool {
   claim result
 
@@ -106,6 +106,7 @@ pub proof fn zigzag_loses_nothing(signed: Int, unsigned: u64) {
   claim zigzag(unzigzag(unsigned)) == unsigned
 }
 
+// Rule 5.
 pub proof fn prices_are_exact(scheme: Scheme, sample: [u64], signed: [Int]) {
   claim price(sample).bytes(scheme) == encode(scheme, sample).size
   claim price_signed(signed).bytes(scheme) == encode_signed(scheme, signed).size
@@ -117,7 +118,7 @@ pub proof fn no_scheme_beats_the_advice(other: Scheme, sample: [u64], signed: [I
     <= encode_signed(other, signed).size
 }
 
-// Rule 6. However a writer is fed and emptied, it hands out what `encode` gives for the whole list.
+// Rule 1. However a writer is fed and emptied, it hands out what `encode` gives for the whole list.
 pub fn batches_change_nothing(scheme: Scheme, calls: [WriterCall]) -> Bool {
   claim result
 
@@ -129,7 +130,7 @@ pub fn batches_change_nothing(scheme: Scheme, calls: [WriterCall]) -> Bool {
   sent + writer.finish() == encode(scheme, given)
 }
 
-// Rule 7. It also says how many numbers are held back, or a writer could hold back all of them.
+// Rule 2. It also says how many numbers are held back, or a writer could hold back all of them.
 pub fn taken_bytes_can_be_read(scheme: Scheme, calls: [WriterCall]) -> Bool {
   claim succeeds and result
 
@@ -142,7 +143,7 @@ pub fn taken_bytes_can_be_read(scheme: Scheme, calls: [WriterCall]) -> Bool {
   writer.held_back() == held and decode(scheme, sent, :strict) == written
 }
 
-// Rule 8. It covers the numbers that come before an error, and any reads that come after one.
+// Rule 4. It covers the numbers that come before an error, and any reads that come after one.
 pub fn gaps_never_fall(
   scheme: Scheme,
   strictness: Strictness,
@@ -179,7 +180,7 @@ pub fn signed_gaps_never_fall(
   taken.is_sorted() and whole.is_sorted()
 }
 
-// Rule 9, for whole lists.
+// Rule 1, for whole lists.
 pub fn every_accepted_list_comes_back(
   encoding: Encoding,
   numbers: [u64],
@@ -224,7 +225,7 @@ pub fn a_signed_list_has_one_spelling_in_any_layout(encoding: Encoding, bytes: [
   encoding.encode_signed(numbers) == bytes
 }
 
-// Rule 9, for a reader. However it's fed and read, it ends as `decode` does on the whole input.
+// Rule 1, for a reader. However it's fed and read, it ends as `decode` does on the whole input.
 pub fn pieces_change_nothing_in_any_layout(
   encoding: Encoding,
   strictness: Strictness,
@@ -261,7 +262,7 @@ pub fn signed_pieces_change_nothing_in_any_layout(
   taken == numbers
 }
 
-// Rule 9, for a writer. However it's fed and emptied, and whatever it refuses along the way, it
+// Rule 1, for a writer. However it's fed and emptied, and whatever it refuses along the way, it
 // hands out what `encode` gives for the numbers that it accepted.
 pub fn batches_change_nothing_in_any_layout(
   encoding: Encoding,
@@ -275,7 +276,7 @@ pub fn batches_change_nothing_in_any_layout(
     and write_layout_by(signed_calls, encoding, edit signed) == encoding.encode_signed(signed)
 }
 
-// Rule 7, in any layout.
+// Rule 2, in any layout.
 pub fn taken_bytes_can_be_read_in_any_layout(
   encoding: Encoding,
   calls: [LayoutWriterCall<u64>],
@@ -338,7 +339,7 @@ pub proof fn the_plain_layout_is_unchanged(scheme: Scheme, numbers: [u64], signe
   prove Chain<Int> { layout: :plain }.steps(signed) == signed.map(zigzag)
 }
 
-// Rule 10. A pair has a price just when it writes the sample, and that's the size of what it
+// Rule 5. A pair has a price just when it writes the sample, and that's the size of what it
 // writes.
 pub fn layout_prices_are_exact(encoding: Encoding, sample: [u64], signed: [Int]) -> Bool {
   claim result
@@ -366,7 +367,7 @@ pub fn no_pair_beats_the_signed_advice(other: Encoding, sample: [Int]) -> Bool {
   best.size <= bytes.size
 }
 
-// Rule 11. However a writer that carries on is fed and emptied, the stored bytes and then those
+// Rule 7. However a writer that carries on is fed and emptied, the stored bytes and then those
 // that it hands out are what `encode` gives for the stored numbers and then those that it accepted.
 pub fn carrying_on_writes_the_whole_list(
   encoding: Encoding,
@@ -415,7 +416,7 @@ pub fn only_signed_bytes_that_cannot_grow_are_refused(encoding: Encoding, stored
   refusal == if is_short { :short(numbers.size) } else { :none_at_all }
 }
 
-// Rule 12.
+// Rule 7.
 pub fn gaps_never_go_below_the_stored_list(
   scheme: Scheme,
   stored: [u8],
@@ -444,7 +445,7 @@ pub fn signed_gaps_never_go_below_the_stored_list(
   given.all(n => n >= last)
 }
 
-// Rule 13. Whatever list the pair that's advised for growing has written, it can carry that on.
+// Rule 6. Whatever list the pair that's advised for growing has written, it can carry that on.
 pub fn the_advice_for_growing_never_gets_stuck(sample: [u64], numbers: [u64]) -> Bool {
   claim result
 
@@ -484,7 +485,7 @@ pub fn no_pair_that_can_grow_beats_the_signed_advice(other: Encoding, sample: [I
   best.size <= bytes.size or refusal_of<Int>(other, one_number) != :none_at_all
 }
 
-// Rule 14.
+// Rule 8.
 pub fn cutting_loses_nothing(encoding: Encoding, stored: [u8]) -> Bool {
   claim result
 
