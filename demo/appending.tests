@@ -68,6 +68,15 @@ test "a cut end is mended" with scenarios {
   })
 }
 
+test "a run with no numbers only mends the end, and the next can repeat a number" with scenarios {
+  with_list(hex("e8 07 05 85"), () => {
+    expect run_command("list") == CommandResult {}
+    expect read_file_bytes("list") == hex("e8 07 05")
+    expect run_command("list 1005 1005") == CommandResult {}
+    expect read_file_bytes("list") == hex("e8 07 05 00 00")
+  })
+}
+
 // Each takes one to three bytes, and two runs often fall or tie.
 type Number = u64 where it <= 100_000
 type Batch = List<Number> where 1 <= it.size <= 3
