@@ -1,7 +1,6 @@
 // Lets one test of layouts serve both kinds of number. It's outside tests/ because it has to name
 // `Integer`, which users can't.
-import codec
-import ./varints { Encoding, Error, Fall, Layout, Scheme, Strictness, unzigzag }
+import ./varints { Encoding, Error, Fall, Strictness, unzigzag }
 import ./steps { Integer }
 import ./tests/model
 import ./tests/samples { Sample }
@@ -33,13 +32,6 @@ Int is Kind {
     encoding.decode_signed(bytes, strictness)
   }
 }
-
-// The nine pairs, in the order that settles a tie.
-pub fn encodings() -> List<Encoding> {
-  Layout.all.flat_map(layout => Scheme.all.map(scheme => Encoding { layout, scheme }))
-}
-
-pub fn hex(text: Str) -> List<u8> { codec.from_hex(text.replace(" ", "")) else panic("it's hex") }
 
 // A list that was drawn at random nearly always falls, and early.
 pub type Order = as_drawn | sorted | sorted_but_for(u8)

@@ -1,6 +1,6 @@
 import tasks
 import server/scenarios { CommandResult, check_concurrent, read_file_bytes, run_command }
-import ../kinds { hex }
+import ../tests/samples { hex }
 
 // Runs a test's commands on a machine whose file `list` starts with these bytes.
 fn with_list(stored: [u8], scene: fn()) {

@@ -1,10 +1,7 @@
 import varints { Encoding, Error, Fall, Layout, LayoutWriter, ShortGroup }
-import ../kinds { Kind, Order, encodings, hex, list_of, model_bytes }
+import ../kinds { Kind, Order, list_of, model_bytes }
 import ./model
-import ./samples { Damage, Sample }
-
-const gaps = Encoding { layout: :gaps, scheme: :continuation }
-const grouped_gaps = Encoding { layout: :gaps, scheme: :grouped }
+import ./samples { Damage, Sample, encodings, gaps, grouped_gaps, hex }
 
 test "by gaps, a list is carried on from its last number, twice" {
   var writer = LayoutWriter<u64>.carry_on(gaps, hex("e8 07 05"))

@@ -1,10 +1,7 @@
 import varints { Cut, Encoding, Error, LayoutWriter }
-import ../kinds { Kind, Order, encodings, hex, list_of, model_bytes }
+import ../kinds { Kind, Order, list_of, model_bytes }
 import ./model
-import ./samples { Damage, Sample }
-
-const gaps = Encoding { layout: :gaps, scheme: :continuation }
-const grouped_gaps = Encoding { layout: :gaps, scheme: :grouped }
+import ./samples { Damage, Sample, encodings, gaps, grouped_gaps, hex }
 
 test "a grouped file whose append was cut short can be mended" {
   stored = hex("40 0a 0a 00 2c 01 04")

@@ -1,8 +1,8 @@
 import varints {
   Encoding, Layout, LayoutPrices, LayoutWriter, Scheme, price_layouts, price_layouts_signed,
 }
-import ../kinds { Kind, Order, encodings, list_of, model_bytes }
-import ./samples { Sample }
+import ../kinds { Kind, Order, list_of, model_bytes }
+import ./samples { Sample, encodings }
 
 test "a file that follows the advice can have one timestamp added on each run" {
   timestamps = List.filled_by(100, i => u64(1_800_000_000_000 + 60_000 * i))

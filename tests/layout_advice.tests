@@ -1,8 +1,8 @@
 import varints {
   Encoding, LayoutPrices, Prices, Scheme, price, price_layouts, price_layouts_signed,
 }
-import ../kinds { Kind, Order, encodings, list_of }
-import ./samples { Sample }
+import ../kinds { Kind, Order, list_of }
+import ./samples { Sample, encodings }
 
 test "all nine prices, worked by hand" {
   prices = price_layouts([1000, 1005, 1005, 1105])

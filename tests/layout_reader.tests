@@ -1,9 +1,7 @@
 import varints { Encoding, Error, LayoutReader, Scheme, Strictness, encode }
-import ../kinds { Kind, Order, encodings, hex, list_of }
+import ../kinds { Kind, Order, list_of }
 import ./model { LayoutOutcome }
-import ./samples { Damage, Sample }
-
-const gaps = Encoding { layout: :gaps, scheme: :continuation }
+import ./samples { Damage, Sample, encodings, gaps, hex }
 
 fn check_comes_back<T: Kind>(encoding: Encoding, numbers: [T]) {
   bytes = T.encode(encoding, numbers) catch _ {

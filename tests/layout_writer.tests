@@ -1,6 +1,6 @@
 import varints { Encoding, Fall, LayoutWriter, Scheme, encode, encode_signed, unzigzag }
-import ../kinds { Kind, Order, encodings, hex, list_of, model_bytes }
-import ./samples { Sample }
+import ../kinds { Kind, Order, list_of, model_bytes }
+import ./samples { Sample, encodings, hex }
 
 test "differences and gaps, worked by hand" {
   numbers: List<u64> = [1000, 1005, 1005, 1105]

@@ -1,7 +1,18 @@
 // Inputs that several test files share.
+import codec
 import random
-import varints { Scheme }
+import varints { Encoding, Layout, Scheme }
 import ./model
+
+pub const gaps = Encoding { layout: :gaps, scheme: :continuation }
+pub const grouped_gaps = Encoding { layout: :gaps, scheme: :grouped }
+
+// The nine pairs, in the order that settles a tie.
+pub fn encodings() -> List<Encoding> {
+  Layout.all.flat_map(layout => Scheme.all.map(scheme => Encoding { layout, scheme }))
+}
+
+pub fn hex(text: Str) -> List<u8> { codec.from_hex(text.replace(" ", "")) else panic("it's hex") }
 
 // The numbers on both sides of every place where some scheme changes size.
 pub fn edges() -> List<u64> {

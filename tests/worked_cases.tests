@@ -3,7 +3,7 @@ import varints {
   Cut, Encoding, Error, Fall, LayoutReader, LayoutWriter, Prices, encode_signed, price_layouts,
   price_layouts_signed, price_signed,
 }
-import ../kinds { hex }
+import ./samples { hex }
 
 test "both calls give the same prices for the plain layout" {
   sample = [-124, 123, -65, 64]
