@@ -1,8 +1,5 @@
-import varints {
-  Encoding, Layout, LayoutPrices, LayoutWriter, Scheme, price_layouts, price_layouts_signed,
-}
-import ../kinds { Kind, Order, list_of, model_bytes }
-import ./samples { Sample, encodings }
+// Examples of the advice for a growing list. layout_advice.tests tries it on generated samples.
+import varints { Encoding, Layout, LayoutWriter, Scheme, price_layouts, price_layouts_signed }
 
 test "a file that follows the advice can have one timestamp added on each run" {
   timestamps = List.filled_by(100, i => u64(1_800_000_000_000 + 60_000 * i))
@@ -41,24 +38,4 @@ test "where grouped is smallest, a growing list gets the next best pair" {
 test "an empty sample gets plain with continuation" {
   prices = each(price_layouts([]), price_layouts_signed([]))
   expect prices.recommended_for_growing() == Encoding { layout: :plain, scheme: :continuation }
-}
-
-fn model_size<T: Kind>(encoding: Encoding, sample: [T]) -> Int? {
-  model_bytes(encoding, sample).size catch _ { none }
-}
-
-fn check_advice<T: Kind>(prices: LayoutPrices, sample: [T]) {
-  growing = encodings().filter(encoding => encoding.scheme != :grouped)
-  fewest = growing.filter_map(encoding => model_size(encoding, sample)).min()
-  expect growing.first_where(encoding => model_size(encoding, sample) == fewest)
-    == prices.recommended_for_growing()
-}
-
-test "of the pairs that can grow, the advice is the first that writes the fewest bytes" (
-  sample: Sample,
-  order: Order,
-) {
-  (unsigned, signed) = (list_of<u64>(sample, order), list_of<Int>(sample, order))
-  check_advice(price_layouts(unsigned), unsigned)
-  check_advice(price_layouts_signed(signed), signed)
 }

@@ -1,7 +1,7 @@
 import varints {
-  Encoding, LayoutPrices, Prices, Scheme, price, price_layouts, price_layouts_signed,
+  Encoding, Fall, LayoutPrices, Prices, Scheme, price, price_layouts, price_layouts_signed,
 }
-import ../kinds { Kind, Order, list_of }
+import ../kinds { Order, list_of, model_bytes }
 import ./samples { Sample, encodings }
 
 test "all nine prices, worked by hand" {
@@ -50,25 +50,28 @@ test "price still advises on plain alone" {
   expect price(sample).continuation == 8
 }
 
-fn written_size<T: Kind>(encoding: Encoding, sample: [T]) -> Int? {
-  T.encode(encoding, sample).size catch _ { none }
-}
-
-fn check_advice<T: Kind>(prices: LayoutPrices, sample: [T]) {
+// Each price is the size of what `write` gives, and each kind of advice is the first pair that
+// writes the fewest bytes, of those that it may choose from.
+fn check_advice(prices: LayoutPrices, write: fn(Encoding) -> List<u8> fails Fall) {
   for encoding in encodings() {
-    expect prices.bytes(encoding) == written_size(encoding, sample)
+    size: Int? = write(encoding).size catch _ { none }
+    expect prices.bytes(encoding) == size
   }
 
-  fewest = encodings().filter_map(encoding => written_size(encoding, sample)).min()
-  expect encodings().first_where(encoding => written_size(encoding, sample) == fewest)
-    == prices.recommended()
+  accepted = encodings().filter(encoding => prices.bytes(encoding) is not none)
+  growing = accepted.filter(encoding => encoding.scheme != :grouped)
+  expect accepted.min_by(encoding => write(encoding).size) == prices.recommended()
+  expect growing.min_by(encoding => write(encoding).size) == prices.recommended_for_growing()
 }
 
-test "the recommended pair is the first of those that write the fewest bytes" (
-  sample: Sample,
-  order: Order,
-) {
+test "the prices and the advice agree with the real bytes" (sample: Sample, order: Order) {
   (unsigned, signed) = (list_of<u64>(sample, order), list_of<Int>(sample, order))
-  check_advice(price_layouts(unsigned), unsigned)
-  check_advice(price_layouts_signed(signed), signed)
+  check_advice(price_layouts(unsigned), encoding => encoding.encode(unsigned))
+  check_advice(price_layouts_signed(signed), encoding => encoding.encode_signed(signed))
+}
+
+test "the prices and the advice agree with the model's bytes" (sample: Sample, order: Order) {
+  (unsigned, signed) = (list_of<u64>(sample, order), list_of<Int>(sample, order))
+  check_advice(price_layouts(unsigned), encoding => model_bytes(encoding, unsigned))
+  check_advice(price_layouts_signed(signed), encoding => model_bytes(encoding, signed))
 }
