@@ -1,14 +1,11 @@
 #!/bin/sh
 # A program that uses a writer after finishing it mustn't compile, in any scheme.
 set -eu
+. test/helpers/refusals.sh
 
-mkdir -p tmp
-folder=$(mktemp -d tmp/finished_writer_XXXXXX)
-trap 'rm -r "$folder"' EXIT
-
-# Checks a program that gives [1, 2, 3, 4] to a writer for scheme $1, and then runs lines $2 and $3.
-check() {
-  cat > "$folder/main.stet" <<END
+# A program that gives [1, 2, 3, 4] to a writer for scheme $1, and then runs lines $2 and $3.
+program() {
+  cat <<END
 import varints { Writer }
 
 fn main() {
@@ -18,24 +15,12 @@ fn main() {
   $3
 }
 END
-  stet check "$folder/main.stet" > "$folder/report" 2>&1
-}
-
-# Takes the error's code, and then the arguments for `check`.
-expect_refusal() {
-  code=$1
-  shift
-  if check "$@" || ! grep -q "error: $code:" "$folder/report"; then
-    echo "expected $code for: $*"
-    cat "$folder/report"
-    exit 1
-  fi
 }
 
 finish='_ = writer.finish()'
 for scheme in continuation prefix grouped; do
   # The same lines compile in the right order, so it's the order that's refused.
-  check $scheme 'writer.write(5)' "$finish" || { cat "$folder/report"; exit 1; }
+  expect_to_compile $scheme 'writer.write(5)' "$finish"
   expect_refusal use-after-move $scheme "$finish" 'writer.write(5)'
 done
 
