@@ -269,8 +269,8 @@ to 11 to decode, 3 to 7 by `read_into` and 6 to 12 by `next`. Pricing all nine p
 ## What's proved, and what's tested
 
 The code is proved to follow a simple definition of the formats. For schemes, that's format.stet and
-each scheme's `scan` and `spelling`. For layouts, it's steps.stet and layout_format.stet. The rules
-that relate several calls are in proved.stet.
+each scheme's `scan` and `spelling`. For layouts, it's layout_chain.stet and layout_format.stet. The
+rules that relate several calls are in proved.stet.
 
 Proved of the calls that take just a scheme, for every input, signed or unsigned:
 - Any list that's encoded is decoded without an error, and comes back exactly.

@@ -1,7 +1,7 @@
 // Lets one test of layouts serve both kinds of number. It's outside tests/ because it has to name
 // `Integer`, which users can't.
 import ./varints { Encoding, Error, Fall, Strictness, unzigzag }
-import ./steps { Integer }
+import ./layout_chain { Integer }
 import ./tests/model
 import ./tests/samples { Sample }
 

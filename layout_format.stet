@@ -2,7 +2,7 @@
 part proofs/layout_format
 
 import ./format { Backlog, Progress }
-import ./steps { Chain, Integer }
+import ./layout_chain { Chain, Integer }
 import ./varints { Encoding, Error, Problem }
 
 // A list that's being written: its steps that haven't been handed out, and where it's got to.

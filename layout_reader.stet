@@ -35,11 +35,14 @@ fn Encoding.decode_as<T: Integer>(self, bytes: [u8], strictness: Strictness) -> 
 
 // Like a `Reader`, in any layout. It's a `LayoutReader<u64>` or a `LayoutReader<Int>`, and gives
 // only that kind of number.
-pub type LayoutReader<T: Integer> { steps: Reader, chain: Chain<T> }
+pub type LayoutReader<T: Integer> {
+  reader: Reader,  // It gives the steps.
+  chain: Chain<T>,
+}
 
 // What a reader stands for. Each method claims what it does to this.
 internal spec fn LayoutReader.reading(self) -> Reading<T> {
-  Reading { progress: @steps.progress(), chain: @chain }
+  Reading { progress: @reader.progress(), chain: @chain }
 }
 
 pub fn LayoutReader.new(encoding: Encoding, strictness: Strictness = :strict) -> LayoutReader<T> {
@@ -47,7 +50,7 @@ pub fn LayoutReader.new(encoding: Encoding, strictness: Strictness = :strict) ->
   claim never panics
 
   LayoutReader {
-    steps: Reader.new(encoding.scheme, strictness),
+    reader: Reader.new(encoding.scheme, strictness),
     chain: Chain { layout: encoding.layout },
   }
 }
@@ -57,7 +60,7 @@ pub fn LayoutReader.push(edit self, piece: [u8]) {
   claim @reading() == (old self).reading().pushed(piece)
   claim never panics except [add_count]
 
-  @steps.push(piece)
+  @reader.push(piece)
 }
 
 // Returns the next number as soon as its last byte has been pushed.
@@ -72,7 +75,7 @@ pub fn LayoutReader.next(edit self) -> Step<T> fails Error {
 
   claim never panics except [add_count]
 
-  n = @steps.decoder.next_in_chain(@steps.buffer, edit @chain) else return :need_more
+  n = @reader.decoder.next_in_chain(@reader.buffer, edit @chain) else return :need_more
   :value(n)
 }
 
@@ -86,7 +89,7 @@ pub fn LayoutReader.read_into(edit self, edit out: List<T>) fails Error {
   claim if fails error { before.last().has_error(error) }
   claim never panics except [add_count]
 
-  @steps.decoder.read_chain(@steps.buffer, edit @chain, edit out)
+  @reader.decoder.read_chain(@reader.buffer, edit @chain, edit out)
 }
 
 // How many bytes of the input the numbers that were taken have used.
@@ -94,7 +97,7 @@ pub fn LayoutReader.offset(self) -> Int {
   claim result == @reading().progress.offset()
   claim never panics except [add_count]
 
-  @steps.offset()
+  @reader.offset()
 }
 
 // Call this when there's no more input. It fails unless the numbers that were taken are all of it.
@@ -104,9 +107,9 @@ pub fn LayoutReader.finish(self) fails Error {
   claim never panics except [add_count]
 
   // A gap that overflows is a bad number, and not one that was left unread.
-  var ahead = copy @steps.decoder, chain = copy @chain
-  _ = ahead.next_in_chain(@steps.buffer, edit chain)
-  @steps.finish()
+  var ahead = copy @reader.decoder, chain = copy @chain
+  _ = ahead.next_in_chain(@reader.buffer, edit chain)
+  @reader.finish()
 }
 
 spec fn Decoder.reading<T: Integer>(self, bytes: [u8], chain: Chain<T>) -> Reading<T> {

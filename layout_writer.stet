@@ -42,21 +42,21 @@ fn Encoding.encode_as<T: Integer>(self, numbers: [T]) -> List<u8> fails Fall {
 // Like a `Writer`, in any layout. It's a `LayoutWriter<u64>` or a `LayoutWriter<Int>`, and takes
 // only that kind of number.
 pub unique type LayoutWriter<T: Integer> {
-  steps: Writer,
+  writer: Writer,  // It's given the steps.
   chain: Chain<T>,
   count: Count = 0,  // How many numbers the list has, with any that were stored.
 }
 
 // What a writer stands for. Each method claims what it does to this.
 internal spec fn LayoutWriter.draft(self) -> Draft<T> {
-  Draft { backlog: @steps.backlog(), chain: @chain, count: @count }
+  Draft { backlog: @writer.backlog(), chain: @chain, count: @count }
 }
 
 pub fn LayoutWriter.new(encoding: Encoding) -> LayoutWriter<T> {
   claim result.draft() == layout_format.new_draft<T>(encoding)
   claim never panics
 
-  LayoutWriter { steps: Writer.new(encoding.scheme), chain: Chain { layout: encoding.layout } }
+  LayoutWriter { writer: Writer.new(encoding.scheme), chain: Chain { layout: encoding.layout } }
 }
 
 // Starts at the end of a stored list, and hands out only the bytes to put after it. `stored` is the
@@ -95,7 +95,7 @@ pub fn LayoutWriter.carry_on(encoding: Encoding, stored: [u8]) -> LayoutWriter<T
   decoder.check_end(stored)
   count = decoder.count
   if decoder.is_inside_group() { fail ShortGroup { count } }
-  LayoutWriter { steps: Writer.new(encoding.scheme), chain, count }
+  LayoutWriter { writer: Writer.new(encoding.scheme), chain, count }
 }
 
 // Adds the next number. If it's refused, nothing changes.
@@ -107,7 +107,7 @@ pub inline fn LayoutWriter.write(edit self, n: T) fails Fall {
   claim never panics except [add_count]
 
   if @chain.find_fall([n]) is not none { fail Fall { index: @count } }
-  @steps.write(@chain.step_to(n))
+  @writer.write(@chain.step_to(n))
   @count = add_count(@count, 1)
 }
 
@@ -126,10 +126,10 @@ pub fn LayoutWriter.write_all(edit self, numbers: [T]) fails Fall {
   spec steps = before.chain.steps(numbers)
   for index, n in numbers {
     invariant @chain == before.chain.after(numbers, index)
-    invariant @steps.backlog() == before.backlog.given(steps[..index])
+    invariant @writer.backlog() == before.backlog.given(steps[..index])
 
     proof format.batches_join(before.backlog, steps[..index], [steps[index]])
-    @steps.write(@chain.step_to(n))
+    @writer.write(@chain.step_to(n))
   }
 
   @count = add_count(@count, numbers.size)
@@ -142,7 +142,7 @@ pub fn LayoutWriter.take_bytes(edit self) -> List<u8> {
   claim @draft() == Draft { ..before, backlog: Backlog { ..before.backlog, ready: [] } }
   claim never panics
 
-  @steps.take_bytes()
+  @writer.take_bytes()
 }
 
 // How many numbers have no bytes yet, because their group isn't full.
@@ -150,7 +150,7 @@ pub fn LayoutWriter.held_back(self) -> Int {
   claim result == @draft().backlog.held.size
   claim never panics
 
-  @steps.held_back()
+  @writer.held_back()
 }
 
 // Hands out all that hasn't been taken, with any short last group, and uses the writer up.
@@ -159,5 +159,5 @@ pub fn LayoutWriter.finish(take self) -> List<u8> {
   claim result == before.ready + format.spelling(before.scheme, before.held)
   claim never panics
 
-  (take @steps).finish()
+  (take @writer).finish()
 }

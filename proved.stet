@@ -4,7 +4,7 @@ part proofs/cutting
 
 import ./format { Backlog, Progress }
 import ./layout_format { Draft, Reading }
-import ./steps { Chain, Integer }
+import ./layout_chain { Chain, Integer }
 import ./varints {
   price_layouts, price_layouts_signed, Cut, Encoding, Fall, LayoutReader, LayoutWriter, Error,
   Reader, Scheme, ShortGroup, Strictness, Writer, decode, decode_signed, encode, encode_signed,

@@ -2,13 +2,18 @@
 //
 //     bytes = varints.encode(:continuation, [1, 300])
 //     numbers = varints.decode(:continuation, bytes)
+//
+// The calls that take a `Scheme` write each number whole. Those that take an `Encoding` also have a
+// layout, which can write the step from one number to the next instead. Both can write in batches,
+// read in pieces and price a sample. To add to a stored list, use `LayoutWriter.carry_on`, and to
+// mend one whose end was cut short, `Cut.find`.
 
 pub module
 
 must only panic explicitly
 must terminate
 
-part writing
+part encoding
 part writer
 part decoding
 part reader
@@ -25,7 +30,7 @@ import ./schemes/continuation
 import ./schemes/grouped { group_size }
 import ./schemes/prefix
 import ./schemes/words { Scan }
-import ./steps { Chain, Integer }
+import ./layout_chain { Chain, Integer }
 
 // The bytes don't say which scheme wrote them, so store its `name` if their reader won't know.
 pub type Scheme =
@@ -70,7 +75,7 @@ pub type Problem =
   | truncated  // The input ends inside the number, or before one that a control byte promised.
   | padded     // The number takes more bytes than it needs.
   | overflow   // The number runs past 64 bits, or is a gap that leads past the largest number.
-  | unread     // `Reader.finish` found a whole number that its caller hadn't taken.
+  | unread     // A `Reader` or a `LayoutReader` was finished before this number was taken.
 
 // `offset` is where the bad number's own bytes start, after any control byte, and `index` counts
 // the numbers before it. Both count from 0, at the start of the whole input. To mend bytes that are

@@ -1,6 +1,6 @@
 // A layout turns each number of a list into a step, which is the unsigned number that a scheme
 // writes for it, and turns the steps back into numbers.
-part proofs/steps
+part proofs/layout_chain
 
 import ./varints { Layout, unzigzag, zigzag }
 

@@ -1,4 +1,4 @@
-part of steps
+part of layout_chain
 
 // Adding a difference back, with a sum that wraps, gives the one number that has that difference.
 proof fn one_number_has_difference<T: Integer>(last: T, step: u64) {
