@@ -129,8 +129,7 @@ the file again and make a new writer. The failed try may have stored some or all
 look for them first if a repeat would matter.
 
 demo/appending.stet is the example to copy for a file. It holds a lock, by `io.open_appender`, and
-[mends a cut end](#mending-a-cut-end). The package itself touches no file. demo/carrying_on.stet
-works in memory, with several runs, a fall and damaged bytes.
+[mends a cut end](#mending-a-cut-end). The package itself touches no file.
 
 Give the layout, the scheme and the kind of number that the list was written with, since its bytes
 don't record them. Starting reads them strictly, in linear time and with no memory of its own, and

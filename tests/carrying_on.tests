@@ -1,4 +1,4 @@
-import varints { Encoding, Error, Fall, Layout, LayoutWriter, ShortGroup }
+import varints { Cut, Encoding, Error, Fall, Layout, LayoutWriter, ShortGroup }
 import ../kinds { Kind, Order, list_of, model_bytes }
 import ./model
 import ./samples { Damage, Sample, encodings, gaps, grouped_gaps, hex }
@@ -14,6 +14,29 @@ test "by gaps, a list is carried on from its last number, twice" {
   expect later.write(1299) fails Fall { index: 4 }
   later.write(1300)
   expect later.finish() == hex("00")
+}
+
+fn append(edit file: List<u8>, numbers: [u64]) {
+  var writer = LayoutWriter<u64>.carry_on(gaps, file)
+  writer.write_all(numbers)
+  file.extend(writer.finish())
+}
+
+test "a list grows on each run, refuses a fall, and grows again once a cut end is mended" {
+  var file = List<u8>()
+  append(edit file, [1000, 1005])
+  expect file.size == 3 and gaps.decode(file) == [1000, 1005]
+  append(edit file, [1010])
+  expect file.size == 4 and gaps.decode(file) == [1000, 1005, 1010]
+  append(edit file, [1300, 1300])
+  expect file.size == 7 and gaps.decode(file) == [1000, 1005, 1010, 1300, 1300]
+  expect append(edit file, [1299]) fails Fall { index: 5 }
+
+  file.push(0x85)
+  expect append(edit file, [1400]) fails Error { problem: :truncated, offset: 7, index: 5 }
+  file.truncate(Cut<u64>.find(gaps, file).size)
+  append(edit file, [1400])
+  expect gaps.decode(file) == [1000, 1005, 1010, 1300, 1300, 1400]
 }
 
 test "a signed list is carried on by differences" {
