@@ -111,100 +111,3 @@ pub fn LayoutReader.finish(self) fails Error {
   _ = ahead.next_in_chain(@reader.buffer, edit chain)
   @reader.finish()
 }
-
-spec fn Decoder.reading<T: Integer>(self, bytes: [u8], chain: Chain<T>) -> Reading<T> {
-  Reading { progress: @progress(bytes), chain }
-}
-
-// Like `next`, for the number that the next step leads to. It doesn't move past a gap that
-// overflows.
-inline fn Decoder.next_in_chain<T: Integer>(edit self, bytes: [u8], edit chain: Chain<T>) -> T?
-    fails Error {
-  require @at <= bytes.size
-
-  claim @at <= bytes.size
-  claim if succeeds and result is not none { @at > old @at }
-
-  spec before = (old self).reading(bytes, old chain)
-  claim @reading(bytes, chain) == before.next()
-  claim fails == before.is_refused()
-  claim if fails error { before.has_error(error) }
-  claim if succeeds { result == before.number() }
-
-  var ahead = copy self
-  step = try ahead.next(bytes)
-  n = chain.number_after(step) else fail @error(:overflow, bytes)
-  self = ahead
-  chain.last = n
-  n
-}
-
-// Like `read_all`, for the numbers that the steps lead to.
-fn Decoder.read_chain<T: Integer>(edit self, bytes: [u8], edit chain: Chain<T>, edit out: List<T>)
-    fails Error {
-  require @at <= bytes.size
-
-  spec start = (old self).reading(bytes, old chain)
-  spec all = old out + start.numbers()
-  claim out == all
-  claim @reading(bytes, chain) == start.last() and @at <= bytes.size
-  claim fails == start.last().is_refused()
-  claim if fails error { start.last().has_error(error) }
-
-  // One number goes first, so that reading again after an overflow doesn't go over all the bytes.
-  first = @next_in_chain(bytes, edit chain) else return
-  out.push(first)
-  @try_chain_run(bytes, edit chain, edit out)
-  while @next_in_chain(bytes, edit chain) is some(n) {
-    decreases bytes.size - @at
-    invariant @at <= bytes.size
-    invariant out + @reading(bytes, chain).numbers() == all
-    invariant @reading(bytes, chain).last() == start.last()
-
-    out.push(n)
-  }
-}
-
-// Reads every good step with the schemes' fast loops, and turns them into numbers in place. If a
-// gap overflows, it changes nothing, since only `next_in_chain` can tell where that gap's bytes
-// are.
-fn Decoder.try_chain_run<T: Integer>(
-  edit self,
-  bytes: [u8],
-  edit chain: Chain<T>,
-  edit out: List<T>,
-) {
-  require @at <= bytes.size
-
-  // What it appends, and what it leaves, are all that reading one number at a time would give.
-  spec before = (old self).reading(bytes, old chain)
-  claim out + @reading(bytes, chain).numbers() == old out + before.numbers()
-  claim @reading(bytes, chain).last() == before.last() and @at <= bytes.size
-
-  var ahead = copy self, later = copy chain
-  start = out.size
-
-  // It stops before a step that's refused, so the next read reports that.
-  ahead.read_all(bytes, edit out, step => T.from_bits(step)) catch _ {}
-  spec steps = before.progress.cursor.numbers()
-  for at in start..out.size {
-    // From `at` on, the list still holds steps. Before it, they've been turned into numbers.
-    invariant every i in at..out.size { out[i].bits() == steps[i - start] }
-    invariant later == chain.after(out[start..], at - start)
-    invariant every i in 0..at - start {
-      chain.after(out[start..], i).number_after(steps[i]) == out[start + i]
-    }
-
-    n = later.number_after(out[at].bits()) else {
-      out.truncate(start)
-      return
-    }
-
-    out[at] = n
-    later.last = n
-  }
-
-  proof layout_format.steps_are_read(before, out[start..])
-  self = ahead
-  chain = later
-}
