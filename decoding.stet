@@ -61,6 +61,12 @@ spec fn Decoder.progress(self, bytes: [u8]) -> Progress {
   Progress { cursor, size: @dropped + bytes.size, count: @count }
 }
 
+// Under `:grouped`, the next number's place in its group.
+inline fn Decoder.slot(self) -> grouped.Slot { @count % group_size }
+
+// Whether the numbers so far end in a short group, which a writer can't carry on from.
+inline fn Decoder.is_inside_group(self) -> Bool { @scheme == :grouped and @slot() != 0 }
+
 // Appends numbers until the bytes run out, or one is refused.
 fn Decoder.read_all<T: Plain>(
   edit self,
@@ -91,7 +97,7 @@ fn Decoder.read_all<T: Plain>(
     match @scheme {
       :continuation => @at = continuation.read_run(bytes, @at, @is_strict, edit out, from_unsigned)
       :prefix => @at = prefix.read_run(bytes, @at, @is_strict, edit out, from_unsigned)
-      :grouped => if @count % group_size == 0 {
+      :grouped => if not @is_inside_group() {
         @at = grouped.read_run(bytes, @at, @is_strict, edit out, from_unsigned)
       }
     }
@@ -121,7 +127,7 @@ inline fn Decoder.next(edit self, bytes: [u8]) -> u64? fails Error {
   scan: Scan = match @scheme {
     :continuation => continuation.read(bytes, start, @is_strict)
     :prefix => prefix.read(bytes, start, @is_strict)
-    :grouped => grouped.read(bytes, start, control, @count % group_size, @is_strict)
+    :grouped => grouped.read(bytes, start, control, @slot(), @is_strict)
   }
 
   proof scan_is_next(self, bytes)
@@ -141,12 +147,9 @@ inline fn Decoder.next(edit self, bytes: [u8]) -> u64? fails Error {
 
 // Where the next number's own bytes start, which is past a control byte if one comes first.
 inline fn Decoder.next_start(self, bytes: [u8]) -> Size {
-  is_at_control = @scheme == :grouped and @count % group_size == 0 and @at < bytes.size
+  is_at_control = @scheme == :grouped and not @is_inside_group() and @at < bytes.size
   if is_at_control { @at + 1 } else { @at }
 }
-
-// Whether the numbers so far end in a short group, which a writer can't carry on from.
-inline fn Decoder.is_inside_group(self) -> Bool { @scheme == :grouped and @count % group_size != 0 }
 
 // Fails unless the input may end here. It's for when `next` has returned none.
 fn Decoder.check_end(self, bytes: [u8]) fails Error {
@@ -156,8 +159,7 @@ fn Decoder.check_end(self, bytes: [u8]) fails Error {
   claim succeeds == (here.cursor.problem() is none)
   claim if fails error { here.has_error(error) }
 
-  slot = @count % group_size
-  is_number_promised = slot > 0 and grouped.codes_from(@control, slot) != 0
+  is_number_promised = @is_inside_group() and grouped.codes_from(@control, @slot()) != 0
   if @at < bytes.size or is_number_promised { fail @error(:truncated, bytes) }
 }
 

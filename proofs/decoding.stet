@@ -6,7 +6,7 @@ proof fn scan_is_next(decoder: Decoder, bytes: [u8]) {
 
   spec start = decoder.next_start(bytes)
   spec control = if start > decoder.at { bytes[decoder.at] } else { decoder.control }
-  spec slot = decoder.count % group_size
+  spec slot = decoder.slot()
   spec cursor = decoder.progress(bytes).cursor
   claim cursor.opened().rest == bytes[start..]
   claim cursor.scan() == match decoder.scheme {
