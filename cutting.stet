@@ -25,27 +25,27 @@ pub fn Cut.find(encoding: Encoding, stored: [u8]) -> Cut<T> fails Error {
 
   claim never panics except [add_count]
 
-  var decoder = Decoder { scheme: encoding.scheme, is_strict: true }
-  var chain = Chain<T> { layout: encoding.layout }
+  var walk = Walk<T>.new(encoding, stored)
   var cut = Cut<T> { size: 0, count: 0, after: [] }
   spec end = start.progress.cursor.skipped(count)
-  while decoder.next_in_chain(stored, edit chain) is some(n) {
-    decreases stored.size - decoder.at
-    invariant decoder.at <= stored.size and decoder.count <= numbers.size
-    invariant decoder.reading(stored, chain).last() == start.last()
-    invariant decoder.reading(stored, chain).numbers() == numbers[decoder.count..]
-    invariant cut.count == decoder.count - format.held_count(encoding.scheme, decoder.count)
-    invariant cut.after == numbers[cut.count..decoder.count]
-    invariant if decoder.count < count {
-      decoder.progress(stored).cursor.skipped(count - decoder.count) == end
+  while walk.next() is some(n) {
+    decreases stored.size - walk.decoder.at
+    invariant walk.decoder.count <= numbers.size
+    invariant walk.reading().last() == start.last()
+    invariant walk.reading().numbers() == numbers[walk.decoder.count..]
+    invariant cut.count
+      == walk.decoder.count - format.held_count(encoding.scheme, walk.decoder.count)
+    invariant cut.after == numbers[cut.count..walk.decoder.count]
+    invariant if walk.decoder.count < count {
+      walk.reading().progress.cursor.skipped(count - walk.decoder.count) == end
     } else {
       cut.size == stored.size - end.rest.size
     }
 
-    if decoder.is_inside_group() {
+    if walk.decoder.is_inside_group() {
       cut.after.push(n)
     } else {
-      (cut.size, cut.count) = (decoder.at, decoder.count)
+      (cut.size, cut.count) = (walk.decoder.at, walk.decoder.count)
       cut.after.clear()
     }
   }

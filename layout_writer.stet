@@ -83,19 +83,17 @@ pub fn LayoutWriter.carry_on(encoding: Encoding, stored: [u8]) -> LayoutWriter<T
   claim never panics except [add_count]
   claim never allocates
 
-  var decoder = Decoder { scheme: encoding.scheme, is_strict: true }
-  var chain = Chain<T> { layout: encoding.layout }
-  while decoder.next_in_chain(stored, edit chain) is not none {
-    decreases stored.size - decoder.at
-    invariant decoder.at <= stored.size
-    invariant decoder.reading(stored, chain).last() == start.last()
+  var walk = Walk<T>.new(encoding, stored)
+  while walk.next() is not none {
+    decreases stored.size - walk.decoder.at
+    invariant walk.reading().last() == start.last()
   }
 
   proof layout_format.reading_ends_after_numbers(start)
-  decoder.check_end(stored)
-  count = decoder.count
-  if decoder.is_inside_group() { fail ShortGroup { count } }
-  LayoutWriter { writer: Writer.new(encoding.scheme), chain, count }
+  walk.decoder.check_end(stored)
+  count = walk.decoder.count
+  if walk.decoder.is_inside_group() { fail ShortGroup { count } }
+  LayoutWriter { writer: Writer.new(encoding.scheme), chain: walk.chain, count }
 }
 
 // Adds the next number. If it's refused, nothing changes.

@@ -22,6 +22,7 @@ part layout_writer
 part layout_reader
 part layout_advice
 part cutting
+part walk
 part counts
 part proofs/decoding
 
