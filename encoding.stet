@@ -19,13 +19,6 @@ pub fn encode_signed(scheme: Scheme, numbers: [Int]) -> List<u8> {
 }
 
 fn encode_by<T>(scheme: Scheme, numbers: [T], to_unsigned: pure fn(T) -> u64) -> List<u8> {
-  claim result.size == match scheme {
-    :continuation => numbers.sum(n => continuation.size_of(to_unsigned(n)))
-    :prefix => numbers.sum(n => prefix.size_of(to_unsigned(n)))
-    :grouped =>
-      numbers.size.ceil_div(group_size) + numbers.sum(n => grouped.size_of(to_unsigned(n)))
-  }
-
   spec all = numbers.map(to_unsigned)
   claim result == format.spelling(scheme, all)
 
@@ -42,10 +35,6 @@ fn encode_by<T>(scheme: Scheme, numbers: [T], to_unsigned: pure fn(T) -> u64) ->
       prefix.write(edit out, to_unsigned(n))
     }
     :grouped => for index in 0..numbers.size.ceil_div(group_size) {
-      invariant out.size
-        == index + numbers[..min(index * group_size, numbers.size)].sum(
-          n => grouped.size_of(to_unsigned(n))
-        )
       invariant out + format.spelling(scheme, all[min(index * group_size, all.size)..])
         == format.spelling(scheme, all)
 

@@ -16,10 +16,6 @@ internal spec fn LayoutPrices.are_for<T: Integer>(self, sample: [T]) -> Bool {
     }
 }
 
-spec fn Prices.are_for(self, steps: [u64]) -> Bool {
-  every scheme: Scheme { @bytes(scheme) == format.spelling(scheme, steps).size }
-}
-
 // Prices all nine pairs, without writing anything. Each price is the size of what `Encoding.encode`
 // returns.
 pub fn price_layouts(sample: [u64]) -> LayoutPrices {
@@ -46,31 +42,6 @@ fn price_layouts_as<T: Integer>(sample: [T]) -> LayoutPrices {
     differences: price_steps(:differences, sample),
     gaps: if is_refused { none } else { price_steps(:gaps, sample) },
   }
-}
-
-inline fn price_steps<T: Integer>(layout: Layout, sample: [T]) -> Prices {
-  spec start = Chain<T> { layout }
-  spec steps = start.steps(sample)
-  claim if start.allows_all(sample) { result.are_for(steps) }
-
-  var chain = Chain<T> { layout }
-  var prices = Prices { continuation: 0, prefix: 0, grouped: sample.size.ceil_div(group_size) }
-  for index, n in sample {
-    invariant chain == start.after(sample, index)
-    invariant if start.allows_all(sample) {
-      prices.continuation == steps[..index].sum(continuation.size_of)
-        and prices.prefix == steps[..index].sum(prefix.size_of)
-        and prices.grouped == sample.size.ceil_div(group_size) + steps[..index].sum(grouped.size_of)
-    }
-
-    step = chain.step_to(n)
-    prices.continuation += continuation.size_of(step)
-    prices.prefix += prefix.size_of(step)
-    prices.grouped += grouped.size_of(step)
-  }
-
-  proof format.sizes_add_up(steps)
-  prices
 }
 
 // One layout's prices, or none if it refuses the sample. Their `recommended` is its best scheme.
