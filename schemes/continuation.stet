@@ -41,12 +41,6 @@ pub spec fn spelling(n: u64) -> List<u8> {
   range_list(0, size_of(n)).map(k => if 0 <= k < 10 { spelled_byte(n, k) } else { 0 })
 }
 
-// Whether the bytes at `at` are the spelling of n.
-pub spec fn is_spelled_at(bytes: [u8], at: Int, n: u64) -> Bool {
-  if at < 0 or at + size_of(n) > bytes.size { return false }
-  every k in 0..10 { k >= size_of(n) or bytes[at + k] == spelled_byte(n, k) }
-}
-
 spec fn spelled_byte(n: u64, k: Int) -> u8 {
   require 0 <= k < 10
 
@@ -57,8 +51,6 @@ spec fn spelled_byte(n: u64, k: Int) -> u8 {
 pub inline fn size_of(n: u64) -> NumberSize { ((n | 1).bit_width() + 6) / 7 }
 
 pub inline fn write(edit out: List<u8>, n: u64) {
-  claim out.size == old out.size + size_of(n) and out[..old out.size] == old out
-  claim is_spelled_at(out, old out.size, n)
   claim out == old out + spelling(n)
 
   size = size_of(n)

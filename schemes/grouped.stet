@@ -59,21 +59,6 @@ pub spec fn control_for(numbers: [u64]) -> u8 {
 // The own bytes of some numbers, one after another.
 pub spec fn spellings(numbers: [u64]) -> List<u8> { numbers.flat_map(spelling) }
 
-// Whether the bytes at `at` are the spelling of n, apart from its code.
-pub spec fn is_spelled_at(bytes: [u8], at: Int, n: u64) -> Bool {
-  if at < 0 or at + size_of(n) > bytes.size { return false }
-  every k in 0..8 { k >= size_of(n) or bytes[at + k] == byte_of(n, k) }
-}
-
-// How far a slot's bytes are from its group's control byte.
-pub spec fn offset_of(group: [u64; group_size], slot: Int) -> Int {
-  require 0 <= slot <= group_size
-
-  claim result >= 1
-
-  if slot == 0 { 1 } else { offset_of(group, slot - 1) + size_of(group[slot - 1]) }
-}
-
 inline fn code_of(n: u64) -> Code { Int(n > 0xff) + Int(n > 0xffff) + Int(n > 0xffff_ffff) }
 
 // The size of a number, without its share of the control byte.
@@ -86,16 +71,6 @@ pub inline fn codes_from(control: u8, slot: Slot) -> u8 { control >> (2 * slot) 
 pub inline fn write(edit out: List<u8>, group: [u64; group_size], count: Int) {
   require 1 <= count <= group_size
 
-  spec start = old out.size
-  claim out.size == start + offset_of(group, count) and out[..start] == old out
-  claim every slot in 0..group_size {
-    codes_from(out[start], slot) & 3 == if slot < count { code_of(group[slot]) } else { 0 }
-  }
-
-  claim every slot in 0..count {
-    is_spelled_at(out, start + offset_of(group, slot), group[slot])
-  }
-
   claim out == old out + [control_for(group[..count])] + spellings(group[..count])
 
   var control: u8 = 0
@@ -105,7 +80,6 @@ pub inline fn write(edit out: List<u8>, group: [u64; group_size], count: Int) {
 
   out.push(control)
   for slot in 0..group_size {
-    invariant out.size == start + offset_of(group, min(slot, count))
     invariant out == old out + [control] + spellings(group[..min(slot, count)])
 
     if slot < count { words.append(edit out, group[slot], size_of(group[slot])) }

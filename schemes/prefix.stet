@@ -34,21 +34,9 @@ pub spec fn spelling(n: u64) -> List<u8> {
   [u8(max_small + length)] + words.bytes_of(n)[..length].reversed()
 }
 
-// Whether the bytes at `at` are the spelling of n.
-pub spec fn is_spelled_at(bytes: [u8], at: Int, n: u64) -> Bool {
-  length = size_of(n) - 1
-  if at < 0 or at + 1 + length > bytes.size { return false }
-  if n <= max_small { return bytes[at] == n }
-  bytes[at] == max_small + length and every k in 0..8 {
-    if k < length { bytes[at + 1 + k] == byte_of(n, length - 1 - k) }
-  }
-}
-
 pub inline fn size_of(n: u64) -> NumberSize { 1 + Int(n > max_small) * words.size_of(n) }
 
 pub inline fn write(edit out: List<u8>, n: u64) {
-  claim out.size == old out.size + size_of(n) and out[..old out.size] == old out
-  claim is_spelled_at(out, old out.size, n)
   claim out == old out + spelling(n)
 
   length = words.size_of(n)

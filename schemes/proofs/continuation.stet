@@ -58,6 +58,12 @@ proof fn long_word_is_read(word: u64, ninth: u8, tenth: u8) {
   claim tenth > 1 or n | (u64(tenth) << 63) == n + (Int(tenth) << 63) by bits
 }
 
+// Whether the bytes at `at` are the spelling of n.
+pub spec fn is_spelled_at(bytes: [u8], at: Int, n: u64) -> Bool {
+  if at < 0 or at + size_of(n) > bytes.size { return false }
+  every k in 0..10 { k >= size_of(n) or bytes[at + k] == spelled_byte(n, k) }
+}
+
 // Reading a number's spelling gives that number, whatever comes before and after it.
 pub proof fn reads_back(bytes: [u8], at: Size, n: u64, is_strict: Bool) {
   require is_spelled_at(bytes, at, n)

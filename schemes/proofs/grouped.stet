@@ -10,6 +10,12 @@ pub proof fn read_is_scan(bytes: [u8], at: Size, control: u8, slot: Slot, is_str
   if at + (1 << code) <= bytes.size { words.first_bytes_are_little_endian(bytes, at, 1 << code) }
 }
 
+// Whether the bytes at `at` are the spelling of n, apart from its code.
+pub spec fn is_spelled_at(bytes: [u8], at: Int, n: u64) -> Bool {
+  if at < 0 or at + size_of(n) > bytes.size { return false }
+  every k in 0..8 { k >= size_of(n) or bytes[at + k] == byte_of(n, k) }
+}
+
 // Reading a number's spelling under its code gives that number, whatever comes before and after it.
 pub proof fn reads_back(bytes: [u8], at: Size, control: u8, slot: Slot, n: u64, is_strict: Bool) {
   require is_spelled_at(bytes, at, n), codes_from(control, slot) & 3 == code_of(n)

@@ -28,6 +28,16 @@ proof fn first_digit_shows_padding(word: u64, length: words.WordSize) {
     == (byte_of(word, 0) < (if length == 1 { 248 } else { 1 })) by bits
 }
 
+// Whether the bytes at `at` are the spelling of n.
+pub spec fn is_spelled_at(bytes: [u8], at: Int, n: u64) -> Bool {
+  length = size_of(n) - 1
+  if at < 0 or at + 1 + length > bytes.size { return false }
+  if n <= max_small { return bytes[at] == n }
+  bytes[at] == max_small + length and every k in 0..8 {
+    if k < length { bytes[at + 1 + k] == byte_of(n, length - 1 - k) }
+  }
+}
+
 // Reading a number's spelling gives that number, whatever comes before and after it.
 pub proof fn reads_back(bytes: [u8], at: Size, n: u64, is_strict: Bool) {
   require is_spelled_at(bytes, at, n)
