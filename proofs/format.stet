@@ -6,6 +6,11 @@ spec fn Cursor.has_codes_of(self, numbers: [u64]) -> Bool {
     and every slot in 0..@codes.size { @codes[slot] == grouped.code_at(numbers, slot) }
 }
 
+// Whether a cursor reads strictly, and has no group open, as at the start of an input.
+spec fn Cursor.is_at_strict_start(self) -> Bool {
+  @is_strict and @codes.size == 0 and @rest.size <= Size.max_items()
+}
+
 // A list's spelling is read as that list, with nothing left over.
 pub proof fn spelling_is_read(cursor: Cursor, numbers: [u64]) {
   require cursor.has_codes_of(numbers)
@@ -29,41 +34,27 @@ pub proof fn spelling_is_read(cursor: Cursor, numbers: [u64]) {
   }
 }
 
-// Bytes that strict reading accepts are the spelling of their numbers.
-pub proof fn only_spelling_is_read(cursor: Cursor) {
-  require cursor.is_strict, cursor.scheme == :grouped or cursor.codes.size == 0
-  require cursor.last().problem() is none, cursor.rest.size <= Size.max_items()
-  decreases cursor.rest.size
-
-  claim cursor.has_codes_of(cursor.numbers())
-  claim cursor.rest == spelling_in(cursor.scheme, cursor.numbers(), cursor.codes.size)
-
-  if cursor.scan() is :number(n, _) {
-    here = cursor.opened()
-    match cursor.scheme {
-      :continuation => continuation.only_spelling_is_scanned(here.rest)
-      :prefix => prefix.only_spelling_is_scanned(here.rest)
-      :grouped => grouped.only_spelling_is_scanned(here.rest, here.codes[0])
-    }
-
-    only_spelling_is_read(cursor.next())
-    prove cursor.numbers()[1..] == cursor.next().numbers()
-    prove here.has_codes_of(cursor.numbers())
-  }
-}
-
-// Whatever comes later, the bytes that strict reading has used by the end of a group are the
-// spelling of the numbers so far.
-pub proof fn front_is_spelled(cursor: Cursor, count: Int) {
+// The bytes that strict reading uses for its first `count` numbers are their spelling, except that
+// the last control byte may also have codes for later numbers. The next three lemmas are cases of
+// this one.
+proof fn used_bytes_are_spelling(cursor: Cursor, count: Int) {
   require cursor.is_strict, cursor.rest.size <= Size.max_items()
-  require cursor.codes.size < group_size, cursor.codes.size == held_count(cursor.scheme, count)
+  require cursor.codes.size < group_size, cursor.scheme == :grouped or cursor.codes.size == 0
   require 0 <= count <= cursor.numbers().size
   decreases count
 
-  spec front = cursor.numbers()[..count]
-  claim cursor.has_codes_of(front)
-  claim cursor.rest
-    == spelling_in(cursor.scheme, front, cursor.codes.size) + cursor.skipped(count).rest
+  spec (front, end) = (cursor.numbers()[..count], cursor.skipped(count))
+  spec spelled = spelling_in(cursor.scheme, front, cursor.codes.size)
+  claim cursor.rest.size == spelled.size + end.rest.size
+  claim if every code in end.codes { code == 0 } {
+    cursor.has_codes_of(front) and cursor.rest == spelled + end.rest
+  }
+
+  // Where that leaves the cursor.
+  claim end.scheme == cursor.scheme and end.codes.size < group_size
+  claim cursor.scheme == :grouped or end.codes.size == 0
+  claim held_count(cursor.scheme, count + end.codes.size) == cursor.codes.size
+  claim if count == cursor.numbers().size { end == cursor.last() }
 
   if count > 0 {
     here = cursor.opened()
@@ -73,10 +64,43 @@ pub proof fn front_is_spelled(cursor: Cursor, count: Int) {
       :grouped => grouped.only_spelling_is_scanned(here.rest, here.codes[0])
     }
 
-    front_is_spelled(cursor.next(), count - 1)
+    used_bytes_are_spelling(cursor.next(), count - 1)
     prove front[1..] == cursor.next().numbers()[..count - 1]
-    prove here.has_codes_of(front)
+    prove if every code in end.codes { code == 0 } { here.has_codes_of(front) }
   }
+}
+
+// Bytes that strict reading accepts are the spelling of their numbers.
+pub proof fn only_spelling_is_read(cursor: Cursor) {
+  require cursor.is_at_strict_start(), cursor.last().problem() is none
+
+  claim cursor.rest == spelling(cursor.scheme, cursor.numbers())
+
+  used_bytes_are_spelling(cursor, cursor.numbers().size)
+}
+
+// Whatever comes later, the bytes that strict reading has used by the end of a group are the
+// spelling of the numbers so far.
+pub proof fn front_is_spelled(cursor: Cursor, count: Int) {
+  require cursor.is_at_strict_start()
+  require 0 <= count <= cursor.numbers().size, held_count(cursor.scheme, count) == 0
+
+  claim cursor.rest
+    == spelling(cursor.scheme, cursor.numbers()[..count]) + cursor.skipped(count).rest
+
+  used_bytes_are_spelling(cursor, count)
+}
+
+// Strict reading stops just past the spelling of the numbers that it has read.
+pub proof fn reading_stops_after_spelling(cursor: Cursor) {
+  require cursor.is_at_strict_start()
+
+  spec (numbers, last) = (cursor.numbers(), cursor.last())
+  claim cursor.rest.size - last.rest.size == spelling(cursor.scheme, numbers).size
+  claim last.scheme == cursor.scheme
+  claim (last.codes.size == 0) == (held_count(cursor.scheme, numbers.size) == 0)
+
+  used_bytes_are_spelling(cursor, numbers.size)
 }
 
 // The grouped scheme can be written a group at a time.
@@ -156,31 +180,6 @@ pub proof fn more_keeps_numbers(cursor: Cursor, more: [u8]) {
   if cursor.scan() is :number(_, _) {
     more_keeps_next(cursor, more)
     more_keeps_numbers(cursor.next(), more)
-  }
-}
-
-// Strict reading stops just past the spelling of the numbers that it has read.
-pub proof fn reading_stops_after_spelling(cursor: Cursor) {
-  require cursor.is_strict, cursor.rest.size <= Size.max_items()
-  require cursor.codes.size < group_size, cursor.scheme == :grouped or cursor.codes.size == 0
-  decreases cursor.rest.size
-
-  spec (numbers, last) = (cursor.numbers(), cursor.last())
-  claim cursor.rest.size - last.rest.size
-    == spelling_in(cursor.scheme, numbers, cursor.codes.size).size
-  claim last.scheme == cursor.scheme and last.codes.size < group_size
-  claim cursor.scheme != :grouped
-    or (numbers.size + last.codes.size) % group_size == cursor.codes.size
-
-  if cursor.scan() is :number(n, size) {
-    here = cursor.opened()
-    match cursor.scheme {
-      :continuation => continuation.only_spelling_is_scanned(here.rest)
-      :prefix => prefix.only_spelling_is_scanned(here.rest)
-      :grouped => grouped.only_spelling_is_scanned(here.rest, here.codes[0])
-    }
-
-    reading_stops_after_spelling(cursor.next())
   }
 }
 
