@@ -183,6 +183,37 @@ pub proof fn more_keeps_numbers(cursor: Cursor, more: [u8]) {
   }
 }
 
+// Whether pushing `more` and reading on would end as reading the whole input does.
+pub spec fn Progress.is_on_course(self, taken: [u64], more: [u8], whole: Progress) -> Bool {
+  taken + @pushed(more).cursor.numbers() == whole.cursor.numbers()
+    and @pushed(more).last() == whole.last()
+}
+
+pub proof fn reads_stay_on_course(here: Progress, taken: [u64], more: [u8], whole: Progress) {
+  require here.is_on_course(taken, more, whole)
+
+  spec ready = here.cursor.numbers()
+  claim here.next().is_on_course(taken + ready[..min(1, ready.size)], more, whole)
+  claim here.last().is_on_course(taken + ready, more, whole)
+
+  if here.cursor.scan() != :short { more_keeps_next(here.cursor, more) }
+  more_keeps_numbers(here.cursor, more)
+}
+
+pub proof fn refusal_is_final(
+  here: Progress,
+  taken: [u64],
+  more: [u8],
+  whole: Progress,
+  error: Error,
+) {
+  require here.is_on_course(taken, more, whole), here.cursor.is_refused(), here.has_error(error)
+
+  claim taken == whole.cursor.numbers() and whole.last().has_error(error)
+
+  more_keeps_next(here.cursor, more)
+}
+
 // A spelling's size is the sum of its numbers' sizes, and any control bytes.
 pub proof fn sizes_add_up(numbers: [u64]) {
   claim spelling(:continuation, numbers).size == numbers.sum(continuation.size_of)

@@ -1,3 +1,4 @@
+// A lemma here that shares its name with one in proofs/format.stet says the same of a layout.
 part of layout_format
 
 // Giving two batches is the same as giving one that has the numbers of both.
@@ -158,4 +159,39 @@ pub proof fn more_keeps_numbers<T: Integer>(here: Reading<T>, more: [u8]) {
     more_keeps_next(here, more)
     more_keeps_numbers(here.next(), more)
   }
+}
+
+// Whether pushing `more` and reading on would end as reading the whole input does.
+pub spec fn Reading.is_on_course(self, taken: [T], more: [u8], whole: Reading<T>) -> Bool {
+  taken + @pushed(more).numbers() == whole.numbers() and @pushed(more).last() == whole.last()
+}
+
+pub proof fn reads_stay_on_course<T: Integer>(
+  here: Reading<T>,
+  taken: [T],
+  more: [u8],
+  whole: Reading<T>,
+) {
+  require here.is_on_course(taken, more, whole)
+
+  spec ready = here.numbers()
+  claim here.next().is_on_course(taken + ready[..min(1, ready.size)], more, whole)
+  claim here.last().is_on_course(taken + ready, more, whole)
+
+  if here.number() is not none { more_keeps_next(here, more) }
+  more_keeps_numbers(here, more)
+}
+
+pub proof fn refusal_is_final<T: Integer>(
+  here: Reading<T>,
+  taken: [T],
+  more: [u8],
+  whole: Reading<T>,
+  error: Error,
+) {
+  require here.is_on_course(taken, more, whole), here.is_refused(), here.has_error(error)
+
+  claim taken == whole.numbers() and whole.last().has_error(error)
+
+  more_keeps_next(here, more)
 }

@@ -17,7 +17,7 @@ fn read_layout_by<T: Integer>(
 
   var reader = LayoutReader<T>.new(encoding, strictness), at: Size = 0
   for call in calls {
-    invariant at <= bytes.size and keeps_course(reader.reading(), taken, bytes[at..], whole)
+    invariant at <= bytes.size and reader.reading().is_on_course(taken, bytes[at..], whole)
 
     match call {
       :push(size) => {
@@ -26,9 +26,9 @@ fn read_layout_by<T: Integer>(
         at = end
       }
       :read(how, on_error) => {
-        proof reads_keep_course(reader.reading(), taken, bytes[at..], whole)
+        proof layout_format.reads_stay_on_course(reader.reading(), taken, bytes[at..], whole)
         read_layout(how, edit reader, edit taken) catch error {
-          proof refusal_ends_course(reader.reading(), taken, bytes[at..], whole, error)
+          proof layout_format.refusal_is_final(reader.reading(), taken, bytes[at..], whole, error)
           if on_error == :stop { fail error }
         }
       }
@@ -40,6 +40,7 @@ fn read_layout_by<T: Integer>(
   reader.finish()
 }
 
+// Makes one call that reads.
 fn read_layout<T: Integer>(call: LayoutRead, edit reader: LayoutReader<T>, edit taken: List<T>)
     fails Error {
   spec before = (old reader).reading()
@@ -54,45 +55,4 @@ fn read_layout<T: Integer>(call: LayoutRead, edit reader: LayoutReader<T>, edit 
     :next => if reader.next() is :value(n) { taken.push(n) }
     :read_into => reader.read_into(edit taken)
   }
-}
-
-// Whether pushing `more` and reading on would end as reading the whole input does.
-spec fn keeps_course<T: Integer>(
-  here: Reading<T>,
-  taken: [T],
-  more: [u8],
-  whole: Reading<T>,
-) -> Bool {
-  taken + here.pushed(more).numbers() == whole.numbers()
-    and here.pushed(more).last() == whole.last()
-}
-
-proof fn reads_keep_course<T: Integer>(
-  here: Reading<T>,
-  taken: [T],
-  more: [u8],
-  whole: Reading<T>,
-) {
-  require keeps_course(here, taken, more, whole)
-
-  spec ready = here.numbers()
-  claim keeps_course(here.next(), taken + ready[..min(1, ready.size)], more, whole)
-  claim keeps_course(here.last(), taken + ready, more, whole)
-
-  if here.number() is not none { layout_format.more_keeps_next(here, more) }
-  layout_format.more_keeps_numbers(here, more)
-}
-
-proof fn refusal_ends_course<T: Integer>(
-  here: Reading<T>,
-  taken: [T],
-  more: [u8],
-  whole: Reading<T>,
-  error: Error,
-) {
-  require keeps_course(here, taken, more, whole), here.is_refused(), here.has_error(error)
-
-  claim taken == whole.numbers() and whole.last().has_error(error)
-
-  layout_format.more_keeps_next(here, more)
 }

@@ -17,7 +17,7 @@ fn read_by(
 
   var reader = Reader.new(scheme, strictness), at: Size = 0
   for call in calls {
-    invariant at <= bytes.size and is_on_course(reader.progress(), taken, bytes[at..], whole)
+    invariant at <= bytes.size and reader.progress().is_on_course(taken, bytes[at..], whole)
 
     match call {
       :push(size) => {
@@ -26,9 +26,9 @@ fn read_by(
         at = end
       }
       :read(how) => {
-        proof reads_stay_on_course(reader.progress(), taken, bytes[at..], whole)
+        proof format.reads_stay_on_course(reader.progress(), taken, bytes[at..], whole)
         read(how, edit reader, edit taken) catch error {
-          proof refusal_is_final(reader.progress(), taken, bytes[at..], whole, error)
+          proof format.refusal_is_final(reader.progress(), taken, bytes[at..], whole, error)
           fail error
         }
       }
@@ -69,29 +69,4 @@ fn read(call: Read, edit reader: Reader, edit taken: List<u64>) fails Error {
       taken.extend(signed.map(zigzag))
     }
   }
-}
-
-// Whether pushing `more` and reading on would end as reading the whole input does.
-spec fn is_on_course(here: Progress, taken: [u64], more: [u8], whole: Progress) -> Bool {
-  taken + here.pushed(more).cursor.numbers() == whole.cursor.numbers()
-    and here.pushed(more).last() == whole.last()
-}
-
-proof fn reads_stay_on_course(here: Progress, taken: [u64], more: [u8], whole: Progress) {
-  require is_on_course(here, taken, more, whole)
-
-  spec ready = here.cursor.numbers()
-  claim is_on_course(here.next(), taken + ready[..min(1, ready.size)], more, whole)
-  claim is_on_course(here.last(), taken + ready, more, whole)
-
-  if here.cursor.scan() != :short { format.more_keeps_next(here.cursor, more) }
-  format.more_keeps_numbers(here.cursor, more)
-}
-
-proof fn refusal_is_final(here: Progress, taken: [u64], more: [u8], whole: Progress, error: Error) {
-  require is_on_course(here, taken, more, whole), here.cursor.is_refused(), here.has_error(error)
-
-  claim taken == whole.cursor.numbers() and whole.last().has_error(error)
-
-  format.more_keeps_next(here.cursor, more)
 }
