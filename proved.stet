@@ -272,8 +272,9 @@ pub fn batches_change_nothing_in_any_layout(
   claim succeeds and result
 
   var given = List<u64>(), signed = List<Int>()
-  write_layout_by(calls, encoding, edit given) == encoding.encode(given)
-    and write_layout_by(signed_calls, encoding, edit signed) == encoding.encode_signed(signed)
+  write_layout_by(calls, LayoutWriter<u64>.new(encoding), edit given) == encoding.encode(given)
+    and write_layout_by(signed_calls, LayoutWriter<Int>.new(encoding), edit signed)
+      == encoding.encode_signed(signed)
 }
 
 // Rule 2, in any layout.

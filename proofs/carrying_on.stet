@@ -1,6 +1,6 @@
 part of proved
 
-// Like `write_layout_by`, on a writer that carries on from the stored bytes.
+// Makes the calls on a writer that carries on from the stored bytes, and finishes it.
 fn carry_on_by<T: Integer>(
   calls: [LayoutWriterCall<T>],
   encoding: Encoding,
@@ -17,16 +17,11 @@ fn carry_on_by<T: Integer>(
       and stored + result == format.spelling(encoding.scheme, start.chain.steps(numbers + given))
   }
 
-  var writer = LayoutWriter<T>.carry_on(encoding, stored), sent = List<u8>()
-  spec chain = writer.draft().chain
-  give_by(calls, edit writer, edit given, edit sent)
-  spec steps = chain.steps(given)
-  spec end = steps.size - writer.held_back()
-  proof format.spellings_join(encoding.scheme, steps[..end], steps[end..])
+  sent = write_layout_by(calls, LayoutWriter<T>.carry_on(encoding, stored), edit given)
   proof layout_format.only_spelling_is_read<T>(encoding, stored)
   proof layout_format.batches_join(layout_format.new_draft<T>(encoding), numbers, given)
   proof layout_format.spellings_join(encoding, numbers, given)
-  sent + writer.finish()
+  sent
 }
 
 type Refusal = none_at_all | unreadable(Error) | short(Int)

@@ -1,27 +1,29 @@
 part of proved
 
-// Makes the calls on a new writer, and finishes it. It records the numbers that are accepted, and
-// returns all the bytes that come out.
+// Makes the calls on a writer that's new or has just carried on, and finishes it. It records the
+// numbers that are accepted, and returns all the bytes that come out.
 fn write_layout_by<T: Integer>(
   calls: [LayoutWriterCall<T>],
-  encoding: Encoding,
+  take writer: LayoutWriter<T>,
   edit given: List<T>,
 ) -> List<u8> {
+  spec start = (old writer).draft()
+  proved require start.backlog.ready.size == 0 and start.backlog.held.size == 0
   require given.is_empty()
 
-  spec start = layout_format.new_draft<T>(encoding)
   claim start.chain.allows_all(given)
-  claim result == format.spelling(encoding.scheme, start.chain.steps(given))
+  claim result == format.spelling(start.backlog.scheme, start.chain.steps(given))
 
-  var writer = LayoutWriter<T>.new(encoding), sent = List<u8>()
+  var sent = List<u8>()
   give_by(calls, edit writer, edit given, edit sent)
   spec steps = start.chain.steps(given)
   spec end = steps.size - writer.held_back()
-  proof format.spellings_join(encoding.scheme, steps[..end], steps[end..])
+  proof format.spellings_join(start.backlog.scheme, steps[..end], steps[end..])
   sent + writer.finish()
 }
 
-// The same, but it only takes the bytes that are ready, and returns how many numbers are held back.
+// Makes the calls on a new writer, and then only takes the bytes that are ready. It returns how
+// many numbers are held back.
 fn take_layout_by<T: Integer>(
   calls: [LayoutWriterCall<T>],
   encoding: Encoding,
