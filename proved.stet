@@ -508,20 +508,3 @@ pub fn only_bad_numbers_leave_no_place_to_cut(encoding: Encoding, stored: [u8]) 
 
   cut_fails_as_reading<u64>(encoding, stored) and cut_fails_as_reading<Int>(encoding, stored)
 }
-
-// `push` takes up to this many more bytes of the input.
-pub type Call = push(Size) | read(Read)
-pub type Read = next | next_signed | read_into | read_signed_into
-
-pub type WriterCall =
-  | write(u64)
-  | write_signed(Int)
-  | write_all(List<u64>)
-  | write_all_signed(List<Int>)
-  | take_bytes
-
-pub type LayoutWriterCall<T> = write(T) | write_all(List<T>) | take_bytes
-
-pub type LayoutCall = push(Size) | read(LayoutRead, OnError)
-pub type LayoutRead = next | read_into
-pub type OnError = stop | carry_on

@@ -1,5 +1,12 @@
 part of proved
 
+pub type WriterCall =
+  | write(u64)
+  | write_signed(Int)
+  | write_all(List<u64>)
+  | write_all_signed(List<Int>)
+  | take_bytes
+
 // Makes the calls on a new writer, and records the numbers that go in and the bytes that come out.
 fn write_by(calls: [WriterCall], edit writer: Writer, edit given: List<u64>, edit sent: List<u8>) {
   spec start = (old writer).backlog()

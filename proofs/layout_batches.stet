@@ -1,5 +1,7 @@
 part of proved
 
+pub type LayoutWriterCall<T> = write(T) | write_all(List<T>) | take_bytes
+
 // Makes the calls on a writer that's new or has just carried on, and finishes it. It records the
 // numbers that are accepted, and returns all the bytes that come out.
 fn write_layout_by<T: Integer>(

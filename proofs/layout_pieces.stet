@@ -1,5 +1,10 @@
 part of proved
 
+// `push` takes up to this many more bytes of the input.
+pub type LayoutCall = push(Size) | read(LayoutRead, OnError)
+pub type LayoutRead = next | read_into
+pub type OnError = stop | carry_on
+
 // Makes the calls on a new reader, and then pushes and reads whatever they left.
 fn read_layout_by<T: Integer>(
   calls: [LayoutCall],

@@ -1,5 +1,9 @@
 part of proved
 
+// `push` takes up to this many more bytes of the input.
+pub type Call = push(Size) | read(Read)
+pub type Read = next | next_signed | read_into | read_signed_into
+
 // Makes the calls on a new reader, and then pushes and reads whatever they left.
 fn read_by(
   calls: [Call],
