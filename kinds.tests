@@ -1,36 +1,26 @@
 // Lets one test of layouts serve both kinds of number. It's outside tests/ because it has to name
-// `Integer`, which users can't.
-import ./varints { Encoding, Error, Fall, Strictness, unzigzag }
-import ./layout_chain { Integer }
+// `PublicCalls`, which users can't.
+import ./varints { Encoding, Fall, unzigzag }
+import ./proofs/public_calls { PublicCalls }
 import ./tests/model
 import ./tests/samples { Sample }
 
-pub trait Kind: Integer + Shown {
+pub trait Kind: PublicCalls + Shown {
   const is_signed: Bool
   exact(self) -> i128
   drawn(n: u64) -> Self
-  encode(encoding: Encoding, numbers: [Self]) -> List<u8> fails Fall
-  decode(encoding: Encoding, bytes: [u8], strictness: Strictness) -> List<Self> fails Error
 }
 
 u64 is Kind {
   is_signed = false
   fn exact(self) -> i128 { i128(self) }
   fn drawn(n: u64) -> u64 { n }
-  fn encode(encoding: Encoding, numbers: [u64]) -> List<u8> { encoding.encode(numbers) }
-  fn decode(encoding: Encoding, bytes: [u8], strictness: Strictness) -> List<u64> {
-    encoding.decode(bytes, strictness)
-  }
 }
 
 Int is Kind {
   is_signed = true
   fn exact(self) -> i128 { i128(self) }
   fn drawn(n: u64) -> Int { unzigzag(n) }
-  fn encode(encoding: Encoding, numbers: [Int]) -> List<u8> { encoding.encode_signed(numbers) }
-  fn decode(encoding: Encoding, bytes: [u8], strictness: Strictness) -> List<Int> {
-    encoding.decode_signed(bytes, strictness)
-  }
 }
 
 // A list that was drawn at random nearly always falls, and early.

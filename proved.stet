@@ -5,6 +5,7 @@ part proofs/cutting
 import ./format { Backlog, Progress }
 import ./layout_format { Draft, Reading }
 import ./layout_chain { Chain, Integer }
+import ./proofs/public_calls { PublicCalls }
 import ./varints {
   price_layouts, price_layouts_signed, Cut, Encoding, Fall, LayoutReader, LayoutWriter, Error,
   Reader, Scheme, ShortGroup, Strictness, Writer, decode, decode_signed, encode, encode_signed,
@@ -12,27 +13,19 @@ import ./varints {
 }
 
 // Rule 1 of NOTES.md. A law that returns a Bool makes the real calls, and is proved to be true.
-pub fn every_list_comes_back(scheme: Scheme, numbers: [u64], strictness: Strictness) -> Bool {
-  claim succeeds and result
-
-  bytes = encode(scheme, numbers)
-  proof format.spelling_is_read(format.start(scheme, strictness == :strict, bytes).cursor, numbers)
-  decode(scheme, bytes, strictness) == numbers
-}
-
-pub fn every_signed_list_comes_back(
+fn every_list_comes_back<T: PublicCalls>(
   scheme: Scheme,
-  numbers: [Int],
+  numbers: [T],
   strictness: Strictness,
 ) -> Bool {
   claim succeeds and result
 
-  bytes = encode_signed(scheme, numbers)
-  spec unsigned = numbers.map(zigzag)
-  proof format.spelling_is_read(format.start(scheme, strictness == :strict, bytes).cursor, unsigned)
-  prove every i in 0..numbers.size { unzigzag(unsigned[i]) == numbers[i] }
+  bytes = T.encode_plain(scheme, numbers)
+  spec steps = numbers.map(n => n.to_unsigned())
+  proof format.spelling_is_read(format.start(scheme, strictness == :strict, bytes).cursor, steps)
+  prove every i in 0..numbers.size { T.from_unsigned(steps[i]) == numbers[i] }
 
-  decode_signed(scheme, bytes, strictness) == numbers
+  T.decode_plain(scheme, bytes, strictness) == numbers
 }
 
 // Rule 1. Strict reading accepts just one spelling.
@@ -144,7 +137,7 @@ pub fn taken_bytes_can_be_read(scheme: Scheme, calls: [WriterCall]) -> Bool {
 }
 
 // Rule 4. It covers the numbers that come before an error, and any reads that come after one.
-pub fn gaps_never_fall(
+fn gaps_never_fall<T: PublicCalls>(
   scheme: Scheme,
   strictness: Strictness,
   bytes: [u8],
@@ -152,81 +145,39 @@ pub fn gaps_never_fall(
 ) -> Bool {
   claim result
 
-  var taken = List<u64>()
+  var taken = List<T>()
   gaps = Encoding { layout: :gaps, scheme }
   proof layout_format.only_steps_are_read(
-    layout_format.start<u64>(gaps, strictness == :strict, bytes)
+    layout_format.start<T>(gaps, strictness == :strict, bytes)
   )
   read_layout_by(calls, gaps, strictness, bytes, edit taken) catch _ {}
-  whole = gaps.decode(bytes, strictness) catch _ { [] }
-  taken.is_sorted() and whole.is_sorted()
-}
-
-pub fn signed_gaps_never_fall(
-  scheme: Scheme,
-  strictness: Strictness,
-  bytes: [u8],
-  calls: [LayoutCall],
-) -> Bool {
-  claim result
-
-  var taken = List<Int>()
-  gaps = Encoding { layout: :gaps, scheme }
-  proof layout_format.only_steps_are_read(
-    layout_format.start<Int>(gaps, strictness == :strict, bytes)
-  )
-  read_layout_by(calls, gaps, strictness, bytes, edit taken) catch _ {}
-  whole = gaps.decode_signed(bytes, strictness) catch _ { [] }
+  whole = T.decode(gaps, bytes, strictness) catch _ { [] }
   taken.is_sorted() and whole.is_sorted()
 }
 
 // Rule 1, for whole lists.
-pub fn every_accepted_list_comes_back(
+fn every_accepted_list_comes_back<T: PublicCalls>(
   encoding: Encoding,
-  numbers: [u64],
+  numbers: [T],
   strictness: Strictness,
 ) -> Bool {
   claim succeeds and result
 
-  bytes = encoding.encode(numbers) catch _ { return true }
+  bytes = T.encode(encoding, numbers) catch _ { return true }
   proof layout_format.spelling_is_read(encoding, strictness == :strict, bytes, numbers)
-  encoding.decode(bytes, strictness) == numbers
+  T.decode(encoding, bytes, strictness) == numbers
 }
 
-pub fn every_accepted_signed_list_comes_back(
-  encoding: Encoding,
-  numbers: [Int],
-  strictness: Strictness,
-) -> Bool {
+fn a_list_has_one_spelling_in_any_layout<T: PublicCalls>(encoding: Encoding, bytes: [u8]) -> Bool {
   claim succeeds and result
 
-  bytes = encoding.encode_signed(numbers) catch _ { return true }
-  proof layout_format.spelling_is_read(encoding, strictness == :strict, bytes, numbers)
-  encoding.decode_signed(bytes, strictness) == numbers
-}
-
-pub fn a_list_has_one_spelling_in_any_layout(encoding: Encoding, bytes: [u8]) -> Bool {
-  claim succeeds and result
-
-  numbers = encoding.decode(bytes, :strict) catch _ { return true }
-  spec start = layout_format.start<u64>(encoding, true, bytes)
-  proof layout_format.only_steps_are_read(start)
-  proof format.only_spelling_is_read(start.progress.cursor)
-  encoding.encode(numbers) == bytes
-}
-
-pub fn a_signed_list_has_one_spelling_in_any_layout(encoding: Encoding, bytes: [u8]) -> Bool {
-  claim succeeds and result
-
-  numbers = encoding.decode_signed(bytes, :strict) catch _ { return true }
-  spec start = layout_format.start<Int>(encoding, true, bytes)
-  proof layout_format.only_steps_are_read(start)
-  proof format.only_spelling_is_read(start.progress.cursor)
-  encoding.encode_signed(numbers) == bytes
+  numbers = T.decode(encoding, bytes, :strict) catch _ { return true }
+  proof layout_format.only_spelling_is_read<T>(encoding, bytes)
+  T.encode(encoding, numbers) == bytes
 }
 
 // Rule 1, for a reader. However it's fed and read, it ends as `decode` does on the whole input.
-pub fn pieces_change_nothing_in_any_layout(
+fn pieces_change_nothing_in_any_layout<T: PublicCalls>(
   encoding: Encoding,
   strictness: Strictness,
   bytes: [u8],
@@ -234,31 +185,13 @@ pub fn pieces_change_nothing_in_any_layout(
 ) -> Bool {
   claim result
 
-  var taken = List<u64>()
+  var taken = List<T>()
   read_layout_by(calls, encoding, strictness, bytes, edit taken) catch error {
-    _ = encoding.decode(bytes, strictness) catch whole_error { return error == whole_error }
+    _ = T.decode(encoding, bytes, strictness) catch whole_error { return error == whole_error }
     return false
   }
 
-  numbers = encoding.decode(bytes, strictness) catch _ { return false }
-  taken == numbers
-}
-
-pub fn signed_pieces_change_nothing_in_any_layout(
-  encoding: Encoding,
-  strictness: Strictness,
-  bytes: [u8],
-  calls: [LayoutCall],
-) -> Bool {
-  claim result
-
-  var taken = List<Int>()
-  read_layout_by(calls, encoding, strictness, bytes, edit taken) catch error {
-    _ = encoding.decode_signed(bytes, strictness) catch whole_error { return error == whole_error }
-    return false
-  }
-
-  numbers = encoding.decode_signed(bytes, strictness) catch _ { return false }
+  numbers = T.decode(encoding, bytes, strictness) catch _ { return false }
   taken == numbers
 }
 
@@ -278,51 +211,25 @@ pub fn batches_change_nothing_in_any_layout(
 }
 
 // Rule 2, in any layout.
-pub fn taken_bytes_can_be_read_in_any_layout(
+fn taken_bytes_can_be_read_in_any_layout<T: PublicCalls>(
   encoding: Encoding,
-  calls: [LayoutWriterCall<u64>],
+  calls: [LayoutWriterCall<T>],
 ) -> Bool {
   claim succeeds and result
 
-  var given = List<u64>(), sent = List<u8>()
+  var given = List<T>(), sent = List<u8>()
   held = take_layout_by(calls, encoding, edit given, edit sent)
   written = given[..given.size - held]
   proof layout_format.spelling_is_read(encoding, true, sent, written)
   held == (if encoding.scheme == :grouped { given.size % 4 } else { 0 })
-    and encoding.decode(sent, :strict) == written
-}
-
-pub fn taken_signed_bytes_can_be_read_in_any_layout(
-  encoding: Encoding,
-  calls: [LayoutWriterCall<Int>],
-) -> Bool {
-  claim succeeds and result
-
-  var given = List<Int>(), sent = List<u8>()
-  held = take_layout_by(calls, encoding, edit given, edit sent)
-  written = given[..given.size - held]
-  proof layout_format.spelling_is_read(encoding, true, sent, written)
-  held == (if encoding.scheme == :grouped { given.size % 4 } else { 0 })
-    and encoding.decode_signed(sent, :strict) == written
+    and T.decode(encoding, sent, :strict) == written
 }
 
 // Only gaps refuses a list, and only one that falls. The error says where it first does.
-pub fn only_a_fall_is_refused(encoding: Encoding, numbers: [u64]) -> Bool {
+fn only_a_fall_is_refused<T: PublicCalls>(encoding: Encoding, numbers: [T]) -> Bool {
   claim result
 
-  _ = encoding.encode(numbers) catch Fall { index } {
-    return encoding.layout == :gaps
-      and numbers[..index].is_sorted()
-      and numbers[index] < numbers[index - 1]
-  }
-
-  encoding.layout != :gaps or numbers.is_sorted()
-}
-
-pub fn only_a_signed_fall_is_refused(encoding: Encoding, numbers: [Int]) -> Bool {
-  claim result
-
-  _ = encoding.encode_signed(numbers) catch Fall { index } {
+  _ = T.encode(encoding, numbers) catch Fall { index } {
     return encoding.layout == :gaps
       and numbers[..index].is_sorted()
       and numbers[index] < numbers[index - 1]
@@ -352,138 +259,77 @@ pub fn layout_prices_are_exact(encoding: Encoding, sample: [u64], signed: [Int])
 }
 
 // The recommended pair never refuses its sample, and no other writes it in fewer bytes.
-pub fn no_pair_beats_the_advice(other: Encoding, sample: [u64]) -> Bool {
+fn no_pair_beats_the_advice<T: PublicCalls>(other: Encoding, sample: [T]) -> Bool {
   claim succeeds and result
 
-  best = price_layouts(sample).recommended().encode(sample)
-  bytes = other.encode(sample) catch _ { return true }
-  best.size <= bytes.size
-}
-
-pub fn no_pair_beats_the_signed_advice(other: Encoding, sample: [Int]) -> Bool {
-  claim succeeds and result
-
-  best = price_layouts_signed(sample).recommended().encode_signed(sample)
-  bytes = other.encode_signed(sample) catch _ { return true }
+  best = T.encode(T.price_layouts(sample).recommended(), sample)
+  bytes = T.encode(other, sample) catch _ { return true }
   best.size <= bytes.size
 }
 
 // Rule 7. However a writer that carries on is fed and emptied, the stored bytes and then those
 // that it hands out are what `encode` gives for the stored numbers and then those that it accepted.
-pub fn carrying_on_writes_the_whole_list(
+fn carrying_on_writes_the_whole_list<T: PublicCalls>(
   encoding: Encoding,
   stored: [u8],
-  calls: [LayoutWriterCall<u64>],
+  calls: [LayoutWriterCall<T>],
 ) -> Bool {
   claim succeeds and result
 
-  var given = List<u64>()
+  var given = List<T>()
   sent = carry_on_by(calls, encoding, stored, edit given) catch _ { return true }
-  stored + sent == encoding.encode(encoding.decode(stored, :strict) + given)
-}
-
-pub fn signed_carrying_on_writes_the_whole_list(
-  encoding: Encoding,
-  stored: [u8],
-  calls: [LayoutWriterCall<Int>],
-) -> Bool {
-  claim succeeds and result
-
-  var given = List<Int>()
-  sent = carry_on_by(calls, encoding, stored, edit given) catch _ { return true }
-  stored + sent == encoding.encode_signed(encoding.decode_signed(stored, :strict) + given)
+  stored + sent == T.encode(encoding, T.decode(encoding, stored, :strict) + given)
 }
 
 // Starting fails just as strict reading does, or else just when a grouped list ends in a short
 // group.
-pub fn only_bytes_that_cannot_grow_are_refused(encoding: Encoding, stored: [u8]) -> Bool {
+fn only_bytes_that_cannot_grow_are_refused<T: PublicCalls>(
+  encoding: Encoding,
+  stored: [u8],
+) -> Bool {
   claim result
 
-  refusal = refusal_of<u64>(encoding, stored)
-  numbers = encoding.decode(stored, :strict) catch error { return refusal == :unreadable(error) }
-  is_short = encoding.scheme == :grouped and numbers.size % 4 != 0
-  refusal == if is_short { :short(numbers.size) } else { :none_at_all }
-}
-
-pub fn only_signed_bytes_that_cannot_grow_are_refused(encoding: Encoding, stored: [u8]) -> Bool {
-  claim result
-
-  refusal = refusal_of<Int>(encoding, stored)
-  numbers = encoding.decode_signed(stored, :strict) catch error {
-    return refusal == :unreadable(error)
-  }
-
+  refusal = refusal_of<T>(encoding, stored)
+  numbers = T.decode(encoding, stored, :strict) catch error { return refusal == :unreadable(error) }
   is_short = encoding.scheme == :grouped and numbers.size % 4 != 0
   refusal == if is_short { :short(numbers.size) } else { :none_at_all }
 }
 
 // Rule 7.
-pub fn gaps_never_go_below_the_stored_list(
+fn gaps_never_go_below_the_stored_list<T: PublicCalls>(
   scheme: Scheme,
   stored: [u8],
-  calls: [LayoutWriterCall<u64>],
+  calls: [LayoutWriterCall<T>],
 ) -> Bool {
   claim succeeds and result
 
-  var given = List<u64>()
+  var given = List<T>()
   gaps = Encoding { layout: :gaps, scheme }
   _ = carry_on_by(calls, gaps, stored, edit given) catch _ { return true }
-  last = gaps.decode(stored, :strict).last() else return true
-  given.all(n => n >= last)
-}
-
-pub fn signed_gaps_never_go_below_the_stored_list(
-  scheme: Scheme,
-  stored: [u8],
-  calls: [LayoutWriterCall<Int>],
-) -> Bool {
-  claim succeeds and result
-
-  var given = List<Int>()
-  gaps = Encoding { layout: :gaps, scheme }
-  _ = carry_on_by(calls, gaps, stored, edit given) catch _ { return true }
-  last = gaps.decode_signed(stored, :strict).last() else return true
+  last = T.decode(gaps, stored, :strict).last() else return true
   given.all(n => n >= last)
 }
 
 // Rule 6. Whatever list the pair that's advised for growing has written, it can carry that on.
-pub fn the_advice_for_growing_never_gets_stuck(sample: [u64], numbers: [u64]) -> Bool {
+fn the_advice_for_growing_never_gets_stuck<T: PublicCalls>(sample: [T], numbers: [T]) -> Bool {
   claim result
 
-  encoding = price_layouts(sample).recommended_for_growing()
-  stored = encoding.encode(numbers) catch _ { return true }
+  encoding = T.price_layouts(sample).recommended_for_growing()
+  stored = T.encode(encoding, numbers) catch _ { return true }
   proof layout_format.spelling_is_read(encoding, true, stored, numbers)
-  refusal_of<u64>(encoding, stored) == :none_at_all
-}
-
-pub fn the_signed_advice_for_growing_never_gets_stuck(sample: [Int], numbers: [Int]) -> Bool {
-  claim result
-
-  encoding = price_layouts_signed(sample).recommended_for_growing()
-  stored = encoding.encode_signed(numbers) catch _ { return true }
-  proof layout_format.spelling_is_read(encoding, true, stored, numbers)
-  refusal_of<Int>(encoding, stored) == :none_at_all
+  refusal_of<T>(encoding, stored) == :none_at_all
 }
 
 // That pair never refuses its sample, and any that writes it in fewer bytes can get stuck.
-pub fn no_pair_that_can_grow_beats_the_advice(other: Encoding, sample: [u64]) -> Bool {
+fn no_pair_that_can_grow_beats_the_advice<T: PublicCalls>(other: Encoding, sample: [T]) -> Bool {
   claim succeeds and result
 
-  best = price_layouts(sample).recommended_for_growing().encode(sample)
-  bytes = other.encode(sample) catch _ { return true }
-  one_number = other.encode([0])
-  proof layout_format.spelling_is_read<u64>(other, true, one_number, [0])
-  best.size <= bytes.size or refusal_of<u64>(other, one_number) != :none_at_all
-}
-
-pub fn no_pair_that_can_grow_beats_the_signed_advice(other: Encoding, sample: [Int]) -> Bool {
-  claim succeeds and result
-
-  best = price_layouts_signed(sample).recommended_for_growing().encode_signed(sample)
-  bytes = other.encode_signed(sample) catch _ { return true }
-  one_number = other.encode_signed([0])
-  proof layout_format.spelling_is_read<Int>(other, true, one_number, [0])
-  best.size <= bytes.size or refusal_of<Int>(other, one_number) != :none_at_all
+  best = T.encode(T.price_layouts(sample).recommended_for_growing(), sample)
+  bytes = T.encode(other, sample) catch _ { return true }
+  zero = T.from_bits(0)
+  one_number = T.encode(other, [zero])
+  proof layout_format.spelling_is_read<T>(other, true, one_number, [zero])
+  best.size <= bytes.size or refusal_of<T>(other, one_number) != :none_at_all
 }
 
 // Rule 8.
@@ -507,4 +353,41 @@ pub fn only_bad_numbers_leave_no_place_to_cut(encoding: Encoding, stored: [u8]) 
   claim result
 
   cut_fails_as_reading<u64>(encoding, stored) and cut_fails_as_reading<Int>(encoding, stored)
+}
+
+// A generic law is proved only for the kinds that it's called with, so `laws_hold` calls every one.
+pub fn laws_hold_for_both_kinds(unsigned: Inputs<u64>, signed: Inputs<Int>) -> Bool {
+  claim succeeds and result
+
+  laws_hold(unsigned) and laws_hold(signed)
+}
+
+pub data Inputs<T: Integer> {
+  encoding: Encoding,
+  strictness: Strictness,
+  numbers: List<T>,
+  sample: List<T>,
+  bytes: List<u8>,
+  reads: List<LayoutCall>,
+  writes: List<LayoutWriterCall<T>>,
+}
+
+fn laws_hold<T: PublicCalls>(inputs: Inputs<T>) -> Bool {
+  claim succeeds and result
+
+  Inputs { encoding, strictness, numbers, sample, bytes, reads, writes } = inputs
+  scheme = encoding.scheme
+  every_list_comes_back(scheme, numbers, strictness)
+    and gaps_never_fall<T>(scheme, strictness, bytes, reads)
+    and every_accepted_list_comes_back(encoding, numbers, strictness)
+    and a_list_has_one_spelling_in_any_layout<T>(encoding, bytes)
+    and pieces_change_nothing_in_any_layout<T>(encoding, strictness, bytes, reads)
+    and taken_bytes_can_be_read_in_any_layout(encoding, writes)
+    and only_a_fall_is_refused(encoding, numbers)
+    and no_pair_beats_the_advice(encoding, sample)
+    and carrying_on_writes_the_whole_list(encoding, bytes, writes)
+    and only_bytes_that_cannot_grow_are_refused<T>(encoding, bytes)
+    and gaps_never_go_below_the_stored_list(scheme, bytes, writes)
+    and the_advice_for_growing_never_gets_stuck(sample, numbers)
+    and no_pair_that_can_grow_beats_the_advice(encoding, sample)
 }
