@@ -1,6 +1,5 @@
 // Laws that relate several of the package's calls. Users can't import this file.
 part proofs/pieces, proofs/batches, proofs/layout_batches, proofs/layout_pieces, proofs/carrying_on
-part proofs/cutting
 
 import ./format { Backlog, Progress }
 import ./layout_format { Draft, Reading }
@@ -28,14 +27,15 @@ fn every_list_comes_back<T: PublicCalls>(
   T.decode_plain(scheme, bytes, strictness) == numbers
 }
 
-// Rule 1. Strict reading accepts just one spelling.
-pub proof fn a_list_has_one_spelling(scheme: Scheme, bytes: [u8]) {
-  claim if decode(scheme, bytes) returns numbers { encode(scheme, numbers) == bytes }
-  claim if decode_signed(scheme, bytes) returns numbers { encode_signed(scheme, numbers) == bytes }
+// Rule 1. Strict reading, which is the default, accepts just one spelling.
+fn a_list_has_one_spelling<T: PublicCalls>(scheme: Scheme, bytes: [u8]) -> Bool {
+  claim result
 
-  cursor = format.start(scheme, true, bytes).cursor
-  if cursor.last().problem() is none { format.only_spelling_is_read(cursor) }
-  prove cursor.numbers().map(unzigzag).map(zigzag) == cursor.numbers()
+  numbers = T.decode_plain_by_default(scheme, bytes) catch _ { return true }
+  spec cursor = format.start(scheme, true, bytes).cursor
+  proof format.only_spelling_is_read(cursor)
+  prove numbers.map(n => n.to_unsigned()) == cursor.numbers()
+  T.encode_plain(scheme, numbers) == bytes
 }
 
 // Rule 1. However a reader is fed and read, it ends as `decode` does on the whole input.
@@ -72,19 +72,19 @@ pub fn an_error_is_where_the_good_numbers_end(scheme: Scheme, bytes: [u8], calls
 }
 
 // Whatever comes after a list's bytes, the error isn't laid on that list, or outside the input.
-pub fn good_numbers_are_never_blamed(
+fn good_numbers_are_never_blamed<T: PublicCalls>(
   scheme: Scheme,
   strictness: Strictness,
-  good: [u64],
+  good: [T],
   junk: [u8],
 ) -> Bool {
   claim result
 
-  written = encode(scheme, good)
+  written = T.encode_plain(scheme, good)
   spec cursor = format.start(scheme, strictness == :strict, written).cursor
-  proof format.spelling_is_read(cursor, good)
+  proof format.spelling_is_read(cursor, good.map(n => n.to_unsigned()))
   proof format.more_keeps_numbers(cursor, junk)
-  _ = decode(scheme, written + junk, strictness) catch error {
+  _ = T.decode_plain(scheme, written + junk, strictness) catch error {
     return error.index >= good.size
       and written.size <= error.offset <= written.size + junk.size
       and error.problem != :unread
@@ -100,15 +100,17 @@ pub proof fn zigzag_loses_nothing(signed: Int, unsigned: u64) {
 }
 
 // Rule 5.
-pub proof fn prices_are_exact(scheme: Scheme, sample: [u64], signed: [Int]) {
-  claim price(sample).bytes(scheme) == encode(scheme, sample).size
-  claim price_signed(signed).bytes(scheme) == encode_signed(scheme, signed).size
+fn prices_are_exact<T: PublicCalls>(scheme: Scheme, sample: [T]) -> Bool {
+  claim result
+
+  T.price_plain(sample).bytes(scheme) == T.encode_plain(scheme, sample).size
 }
 
-pub proof fn no_scheme_beats_the_advice(other: Scheme, sample: [u64], signed: [Int]) {
-  claim encode(price(sample).recommended(), sample).size <= encode(other, sample).size
-  claim encode_signed(price_signed(signed).recommended(), signed).size
-    <= encode_signed(other, signed).size
+fn no_scheme_beats_the_advice<T: PublicCalls>(other: Scheme, sample: [T]) -> Bool {
+  claim result
+
+  best = T.encode_plain(T.price_plain(sample).recommended(), sample)
+  best.size <= T.encode_plain(other, sample).size
 }
 
 // Rule 1. However a writer is fed and emptied, it hands out what `encode` gives for the whole list.
@@ -197,17 +199,15 @@ fn pieces_change_nothing_in_any_layout<T: PublicCalls>(
 
 // Rule 1, for a writer. However it's fed and emptied, and whatever it refuses along the way, it
 // hands out what `encode` gives for the numbers that it accepted.
-pub fn batches_change_nothing_in_any_layout(
+fn batches_change_nothing_in_any_layout<T: PublicCalls>(
   encoding: Encoding,
-  calls: [LayoutWriterCall<u64>],
-  signed_calls: [LayoutWriterCall<Int>],
+  calls: [LayoutWriterCall<T>],
 ) -> Bool {
   claim succeeds and result
 
-  var given = List<u64>(), signed = List<Int>()
-  write_layout_by(calls, LayoutWriter<u64>.new(encoding), edit given) == encoding.encode(given)
-    and write_layout_by(signed_calls, LayoutWriter<Int>.new(encoding), edit signed)
-      == encoding.encode_signed(signed)
+  var given = List<T>()
+  sent = write_layout_by(calls, LayoutWriter<T>.new(encoding), edit given)
+  sent == T.encode(encoding, given)
 }
 
 // Rule 2, in any layout.
@@ -238,24 +238,20 @@ fn only_a_fall_is_refused<T: PublicCalls>(encoding: Encoding, numbers: [T]) -> B
   encoding.layout != :gaps or numbers.is_sorted()
 }
 
-pub proof fn the_plain_layout_is_unchanged(scheme: Scheme, numbers: [u64], signed: [Int]) {
-  spec plain = Encoding { layout: :plain, scheme }
-  claim plain.encode(numbers) == encode(scheme, numbers)
-  claim plain.encode_signed(signed) == encode_signed(scheme, signed)
+fn the_plain_layout_is_unchanged<T: PublicCalls>(scheme: Scheme, numbers: [T]) -> Bool {
+  claim succeeds and result
 
-  prove Chain<u64> { layout: :plain }.steps(numbers) == numbers
-  prove Chain<Int> { layout: :plain }.steps(signed) == signed.map(zigzag)
+  prove Chain<T> { layout: :plain }.steps(numbers) == numbers.map(n => n.to_unsigned())
+  T.encode(Encoding { layout: :plain, scheme }, numbers) == T.encode_plain(scheme, numbers)
 }
 
 // Rule 5. A pair has a price just when it writes the sample, and that's the size of what it
 // writes.
-pub fn layout_prices_are_exact(encoding: Encoding, sample: [u64], signed: [Int]) -> Bool {
+fn layout_prices_are_exact<T: PublicCalls>(encoding: Encoding, sample: [T]) -> Bool {
   claim result
 
-  size: Int? = encoding.encode(sample).size catch _ { none }
-  signed_size: Int? = encoding.encode_signed(signed).size catch _ { none }
-  price_layouts(sample).bytes(encoding) == size
-    and price_layouts_signed(signed).bytes(encoding) == signed_size
+  size: Int? = T.encode(encoding, sample).size catch _ { none }
+  T.price_layouts(sample).bytes(encoding) == size
 }
 
 // The recommended pair never refuses its sample, and no other writes it in fewer bytes.
@@ -332,27 +328,61 @@ fn no_pair_that_can_grow_beats_the_advice<T: PublicCalls>(other: Encoding, sampl
   best.size <= bytes.size or refusal_of<T>(other, one_number) != :none_at_all
 }
 
-// Rule 8.
-pub fn cutting_loses_nothing(encoding: Encoding, stored: [u8]) -> Bool {
+// Rule 8. The front can be carried on, and its numbers and then those that are handed back are all
+// that a strict reader gets from the stored bytes.
+fn cutting_loses_nothing<T: PublicCalls>(encoding: Encoding, stored: [u8]) -> Bool {
   claim result
 
-  cut_loses_nothing<u64>(encoding, stored) and cut_loses_nothing<Int>(encoding, stored)
+  cut = Cut<T>.find(encoding, stored) catch _ { return true }
+  front = stored[..cut.size]
+  var whole = List<T>(), kept = List<T>()
+  read_layout_by([], encoding, :strict, stored, edit whole) catch _ {}
+  proof layout_format.front_is_spelled<T>(encoding, stored, cut.count)
+  proof layout_format.spelling_is_read(encoding, true, front, whole[..cut.count])
+  read_layout_by([], encoding, :strict, front, edit kept) catch _ { return false }
+  refusal_of<T>(encoding, front) == :none_at_all
+    and kept.size == cut.count
+    and kept + cut.after == whole
+    and cut.after.size <= if encoding.scheme == :grouped { 3 } else { 0 }
 }
 
-// No more is cut off than has to be.
-pub fn no_longer_front_can_be_carried_on(encoding: Encoding, stored: [u8], size: Size) -> Bool {
+// No more is cut off than has to be: the first `size` bytes are kept, if they can be carried on.
+fn no_longer_front_can_be_carried_on<T: PublicCalls>(
+  encoding: Encoding,
+  stored: [u8],
+  size: Size,
+) -> Bool {
   require size <= stored.size
 
   claim result
 
-  cut_keeps_front<u64>(encoding, stored, size) and cut_keeps_front<Int>(encoding, stored, size)
+  cut = Cut<T>.find(encoding, stored) catch _ { return true }
+  if refusal_of<T>(encoding, stored[..size]) != :none_at_all { return true }
+  spec start = layout_format.start<T>(encoding, true, stored)
+  spec front = layout_format.start<T>(encoding, true, stored[..size])
+  spec (numbers, early) = (start.numbers(), front.numbers())
+  prove front.pushed(stored[size..]) == start
+  proof layout_format.more_keeps_numbers(front, stored[size..])
+  proof layout_format.only_spelling_is_read<T>(encoding, stored[..size])
+  proof layout_format.spellings_join(encoding, early, numbers[early.size..cut.count])
+  size <= cut.size
 }
 
-// There's no place to cut just when strict reading finds padding or an overflow.
-pub fn only_bad_numbers_leave_no_place_to_cut(encoding: Encoding, stored: [u8]) -> Bool {
+// There's no place to cut just when strict reading finds padding or an overflow, and the error is
+// the same.
+fn only_bad_numbers_leave_no_place_to_cut<T: PublicCalls>(
+  encoding: Encoding,
+  stored: [u8],
+) -> Bool {
   claim result
 
-  cut_fails_as_reading<u64>(encoding, stored) and cut_fails_as_reading<Int>(encoding, stored)
+  var numbers = List<T>(), bad: Error? = none
+  read_layout_by([], encoding, :strict, stored, edit numbers) catch error {
+    if error.problem != :truncated { bad = error }
+  }
+
+  _ = Cut<T>.find(encoding, stored) catch error { return bad == error }
+  bad is none
 }
 
 // A generic law is proved only for the kinds that it's called with, so `laws_hold` calls every one.
@@ -368,6 +398,7 @@ pub data Inputs<T: Integer> {
   numbers: List<T>,
   sample: List<T>,
   bytes: List<u8>,
+  size: Size,
   reads: List<LayoutCall>,
   writes: List<LayoutWriterCall<T>>,
 }
@@ -375,7 +406,7 @@ pub data Inputs<T: Integer> {
 fn laws_hold<T: PublicCalls>(inputs: Inputs<T>) -> Bool {
   claim succeeds and result
 
-  Inputs { encoding, strictness, numbers, sample, bytes, reads, writes } = inputs
+  Inputs { encoding, strictness, numbers, sample, bytes, size, reads, writes } = inputs
   scheme = encoding.scheme
   every_list_comes_back(scheme, numbers, strictness)
     and gaps_never_fall<T>(scheme, strictness, bytes, reads)
@@ -390,4 +421,14 @@ fn laws_hold<T: PublicCalls>(inputs: Inputs<T>) -> Bool {
     and gaps_never_go_below_the_stored_list(scheme, bytes, writes)
     and the_advice_for_growing_never_gets_stuck(sample, numbers)
     and no_pair_that_can_grow_beats_the_advice(encoding, sample)
+    and a_list_has_one_spelling<T>(scheme, bytes)
+    and good_numbers_are_never_blamed(scheme, strictness, numbers, bytes)
+    and prices_are_exact(scheme, sample)
+    and no_scheme_beats_the_advice(scheme, sample)
+    and batches_change_nothing_in_any_layout(encoding, writes)
+    and the_plain_layout_is_unchanged(scheme, numbers)
+    and layout_prices_are_exact(encoding, sample)
+    and cutting_loses_nothing<T>(encoding, bytes)
+    and (size > bytes.size or no_longer_front_can_be_carried_on<T>(encoding, bytes, size))
+    and only_bad_numbers_leave_no_place_to_cut<T>(encoding, bytes)
 }
