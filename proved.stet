@@ -1,17 +1,21 @@
-// Laws that relate several of the package's calls. Users can't import this file.
+// Laws that relate several of the package's calls, in the order of the rules in NOTES.md. Users
+// can't import this file.
+//
+// A law makes the real calls, and is proved to return true. One that takes a T is proved for u64
+// and for Int, through `laws_hold` at the bottom. The others are about a `Writer` or a `Reader`,
+// whose calls mix both kinds.
 part proofs/pieces, proofs/batches, proofs/layout_batches, proofs/layout_pieces, proofs/carrying_on
 
-import ./format { Backlog, Progress }
-import ./layout_format { Draft, Reading }
+import ./format { Backlog }
 import ./layout_chain { Chain, Integer }
+import ./layout_format { Draft }
 import ./proofs/public_calls { PublicCalls }
 import ./varints {
-  price_layouts, price_layouts_signed, Cut, Encoding, Fall, LayoutReader, LayoutWriter, Error,
-  Reader, Scheme, ShortGroup, Strictness, Writer, decode, decode_signed, encode, encode_signed,
-  price, price_signed, unzigzag, zigzag,
+  Cut, Encoding, Error, Fall, LayoutReader, LayoutWriter, Reader, Scheme, ShortGroup, Strictness,
+  Writer, decode, encode, unzigzag, zigzag,
 }
 
-// Rule 1 of NOTES.md. A law that returns a Bool makes the real calls, and is proved to be true.
+// Rule 1, for whole lists.
 fn every_list_comes_back<T: PublicCalls>(
   scheme: Scheme,
   numbers: [T],
@@ -27,6 +31,45 @@ fn every_list_comes_back<T: PublicCalls>(
   T.decode_plain(scheme, bytes, strictness) == numbers
 }
 
+fn every_accepted_list_comes_back<T: PublicCalls>(
+  encoding: Encoding,
+  numbers: [T],
+  strictness: Strictness,
+) -> Bool {
+  claim succeeds and result
+
+  bytes = T.encode(encoding, numbers) catch _ { return true }
+  proof layout_format.spelling_is_read(encoding, strictness == :strict, bytes, numbers)
+  T.decode(encoding, bytes, strictness) == numbers
+}
+
+// Only gaps refuses a list, and only one that falls. The error says where it first does.
+fn only_a_fall_is_refused<T: PublicCalls>(encoding: Encoding, numbers: [T]) -> Bool {
+  claim result
+
+  _ = T.encode(encoding, numbers) catch Fall { index } {
+    return encoding.layout == :gaps
+      and numbers[..index].is_sorted()
+      and numbers[index] < numbers[index - 1]
+  }
+
+  encoding.layout != :gaps or numbers.is_sorted()
+}
+
+// The plain layout accepts any list, and writes what the plain calls do.
+fn the_plain_layout_is_unchanged<T: PublicCalls>(scheme: Scheme, numbers: [T]) -> Bool {
+  claim succeeds and result
+
+  prove Chain<T> { layout: :plain }.steps(numbers) == numbers.map(n => n.to_unsigned())
+  T.encode(Encoding { layout: :plain, scheme }, numbers) == T.encode_plain(scheme, numbers)
+}
+
+// Signed and unsigned numbers pair off exactly. It's a lemma, so that other proofs can use it.
+pub proof fn zigzag_loses_nothing(signed: Int, unsigned: u64) {
+  claim unzigzag(zigzag(signed)) == signed
+  claim zigzag(unzigzag(unsigned)) == unsigned
+}
+
 // Rule 1. Strict reading, which is the default, accepts just one spelling.
 fn a_list_has_one_spelling<T: PublicCalls>(scheme: Scheme, bytes: [u8]) -> Bool {
   claim result
@@ -38,7 +81,40 @@ fn a_list_has_one_spelling<T: PublicCalls>(scheme: Scheme, bytes: [u8]) -> Bool 
   T.encode_plain(scheme, numbers) == bytes
 }
 
-// Rule 1. However a reader is fed and read, it ends as `decode` does on the whole input.
+fn a_list_has_one_spelling_in_any_layout<T: PublicCalls>(encoding: Encoding, bytes: [u8]) -> Bool {
+  claim succeeds and result
+
+  numbers = T.decode(encoding, bytes, :strict) catch _ { return true }
+  proof layout_format.only_spelling_is_read<T>(encoding, bytes)
+  T.encode(encoding, numbers) == bytes
+}
+
+// Rule 1, for a writer. However it's fed and emptied, it hands out what `encode` gives for the
+// whole list.
+pub fn batches_change_nothing(scheme: Scheme, calls: [WriterCall]) -> Bool {
+  claim result
+
+  var writer = Writer.new(scheme), given = List<u64>(), sent = List<u8>()
+  write_by(calls, edit writer, edit given, edit sent)
+  spec end = given.size - writer.held_back()
+  proof format.spellings_join(scheme, given[..end], given[end..])
+
+  sent + writer.finish() == encode(scheme, given)
+}
+
+// Whatever a writer refuses along the way, that holds of the numbers that it accepted.
+fn batches_change_nothing_in_any_layout<T: PublicCalls>(
+  encoding: Encoding,
+  calls: [LayoutWriterCall<T>],
+) -> Bool {
+  claim succeeds and result
+
+  var given = List<T>()
+  sent = write_layout_by(calls, LayoutWriter<T>.new(encoding), edit given)
+  sent == T.encode(encoding, given)
+}
+
+// Rule 1, for a reader. However it's fed and read, it ends as `decode` does on the whole input.
 pub fn pieces_change_nothing(
   scheme: Scheme,
   strictness: Strictness,
@@ -55,6 +131,51 @@ pub fn pieces_change_nothing(
 
   numbers = decode(scheme, bytes, strictness) catch _ { return false }
   taken == numbers
+}
+
+fn pieces_change_nothing_in_any_layout<T: PublicCalls>(
+  encoding: Encoding,
+  strictness: Strictness,
+  bytes: [u8],
+  calls: [LayoutCall],
+) -> Bool {
+  claim result
+
+  var taken = List<T>()
+  read_layout_by(calls, encoding, strictness, bytes, edit taken) catch error {
+    _ = T.decode(encoding, bytes, strictness) catch whole_error { return error == whole_error }
+    return false
+  }
+
+  numbers = T.decode(encoding, bytes, strictness) catch _ { return false }
+  taken == numbers
+}
+
+// Rule 2. It also says how many numbers are held back, or a writer could hold back all of them.
+pub fn taken_bytes_can_be_read(scheme: Scheme, calls: [WriterCall]) -> Bool {
+  claim succeeds and result
+
+  var writer = Writer.new(scheme), given = List<u64>(), sent = List<u8>()
+  write_by(calls, edit writer, edit given, edit sent)
+  sent.extend(writer.take_bytes())
+  held = if scheme == :grouped { given.size % 4 } else { 0 }
+  written = given[..given.size - held]
+  proof format.spelling_is_read(format.start(scheme, true, sent).cursor, written)
+  writer.held_back() == held and decode(scheme, sent, :strict) == written
+}
+
+fn taken_bytes_can_be_read_in_any_layout<T: PublicCalls>(
+  encoding: Encoding,
+  calls: [LayoutWriterCall<T>],
+) -> Bool {
+  claim succeeds and result
+
+  var given = List<T>(), sent = List<u8>()
+  held = take_layout_by(calls, encoding, edit given, edit sent)
+  written = given[..given.size - held]
+  proof layout_format.spelling_is_read(encoding, true, sent, written)
+  held == (if encoding.scheme == :grouped { given.size % 4 } else { 0 })
+    and T.decode(encoding, sent, :strict) == written
 }
 
 // Rule 3. A strict error points just past the good numbers, and any control byte after them.
@@ -93,51 +214,6 @@ fn good_numbers_are_never_blamed<T: PublicCalls>(
   true
 }
 
-// Signed and unsigned numbers pair off exactly, so signed ones are as safe as the others.
-pub proof fn zigzag_loses_nothing(signed: Int, unsigned: u64) {
-  claim unzigzag(zigzag(signed)) == signed
-  claim zigzag(unzigzag(unsigned)) == unsigned
-}
-
-// Rule 5.
-fn prices_are_exact<T: PublicCalls>(scheme: Scheme, sample: [T]) -> Bool {
-  claim result
-
-  T.price_plain(sample).bytes(scheme) == T.encode_plain(scheme, sample).size
-}
-
-fn no_scheme_beats_the_advice<T: PublicCalls>(other: Scheme, sample: [T]) -> Bool {
-  claim result
-
-  best = T.encode_plain(T.price_plain(sample).recommended(), sample)
-  best.size <= T.encode_plain(other, sample).size
-}
-
-// Rule 1. However a writer is fed and emptied, it hands out what `encode` gives for the whole list.
-pub fn batches_change_nothing(scheme: Scheme, calls: [WriterCall]) -> Bool {
-  claim result
-
-  var writer = Writer.new(scheme), given = List<u64>(), sent = List<u8>()
-  write_by(calls, edit writer, edit given, edit sent)
-  spec end = given.size - writer.held_back()
-  proof format.spellings_join(scheme, given[..end], given[end..])
-
-  sent + writer.finish() == encode(scheme, given)
-}
-
-// Rule 2. It also says how many numbers are held back, or a writer could hold back all of them.
-pub fn taken_bytes_can_be_read(scheme: Scheme, calls: [WriterCall]) -> Bool {
-  claim succeeds and result
-
-  var writer = Writer.new(scheme), given = List<u64>(), sent = List<u8>()
-  write_by(calls, edit writer, edit given, edit sent)
-  sent.extend(writer.take_bytes())
-  held = if scheme == :grouped { given.size % 4 } else { 0 }
-  written = given[..given.size - held]
-  proof format.spelling_is_read(format.start(scheme, true, sent).cursor, written)
-  writer.held_back() == held and decode(scheme, sent, :strict) == written
-}
-
 // Rule 4. It covers the numbers that come before an error, and any reads that come after one.
 fn gaps_never_fall<T: PublicCalls>(
   scheme: Scheme,
@@ -157,101 +233,26 @@ fn gaps_never_fall<T: PublicCalls>(
   taken.is_sorted() and whole.is_sorted()
 }
 
-// Rule 1, for whole lists.
-fn every_accepted_list_comes_back<T: PublicCalls>(
-  encoding: Encoding,
-  numbers: [T],
-  strictness: Strictness,
-) -> Bool {
-  claim succeeds and result
-
-  bytes = T.encode(encoding, numbers) catch _ { return true }
-  proof layout_format.spelling_is_read(encoding, strictness == :strict, bytes, numbers)
-  T.decode(encoding, bytes, strictness) == numbers
-}
-
-fn a_list_has_one_spelling_in_any_layout<T: PublicCalls>(encoding: Encoding, bytes: [u8]) -> Bool {
-  claim succeeds and result
-
-  numbers = T.decode(encoding, bytes, :strict) catch _ { return true }
-  proof layout_format.only_spelling_is_read<T>(encoding, bytes)
-  T.encode(encoding, numbers) == bytes
-}
-
-// Rule 1, for a reader. However it's fed and read, it ends as `decode` does on the whole input.
-fn pieces_change_nothing_in_any_layout<T: PublicCalls>(
-  encoding: Encoding,
-  strictness: Strictness,
-  bytes: [u8],
-  calls: [LayoutCall],
-) -> Bool {
+// Rule 5.
+fn prices_are_exact<T: PublicCalls>(scheme: Scheme, sample: [T]) -> Bool {
   claim result
 
-  var taken = List<T>()
-  read_layout_by(calls, encoding, strictness, bytes, edit taken) catch error {
-    _ = T.decode(encoding, bytes, strictness) catch whole_error { return error == whole_error }
-    return false
-  }
-
-  numbers = T.decode(encoding, bytes, strictness) catch _ { return false }
-  taken == numbers
+  T.price_plain(sample).bytes(scheme) == T.encode_plain(scheme, sample).size
 }
 
-// Rule 1, for a writer. However it's fed and emptied, and whatever it refuses along the way, it
-// hands out what `encode` gives for the numbers that it accepted.
-fn batches_change_nothing_in_any_layout<T: PublicCalls>(
-  encoding: Encoding,
-  calls: [LayoutWriterCall<T>],
-) -> Bool {
-  claim succeeds and result
-
-  var given = List<T>()
-  sent = write_layout_by(calls, LayoutWriter<T>.new(encoding), edit given)
-  sent == T.encode(encoding, given)
-}
-
-// Rule 2, in any layout.
-fn taken_bytes_can_be_read_in_any_layout<T: PublicCalls>(
-  encoding: Encoding,
-  calls: [LayoutWriterCall<T>],
-) -> Bool {
-  claim succeeds and result
-
-  var given = List<T>(), sent = List<u8>()
-  held = take_layout_by(calls, encoding, edit given, edit sent)
-  written = given[..given.size - held]
-  proof layout_format.spelling_is_read(encoding, true, sent, written)
-  held == (if encoding.scheme == :grouped { given.size % 4 } else { 0 })
-    and T.decode(encoding, sent, :strict) == written
-}
-
-// Only gaps refuses a list, and only one that falls. The error says where it first does.
-fn only_a_fall_is_refused<T: PublicCalls>(encoding: Encoding, numbers: [T]) -> Bool {
-  claim result
-
-  _ = T.encode(encoding, numbers) catch Fall { index } {
-    return encoding.layout == :gaps
-      and numbers[..index].is_sorted()
-      and numbers[index] < numbers[index - 1]
-  }
-
-  encoding.layout != :gaps or numbers.is_sorted()
-}
-
-fn the_plain_layout_is_unchanged<T: PublicCalls>(scheme: Scheme, numbers: [T]) -> Bool {
-  claim succeeds and result
-
-  prove Chain<T> { layout: :plain }.steps(numbers) == numbers.map(n => n.to_unsigned())
-  T.encode(Encoding { layout: :plain, scheme }, numbers) == T.encode_plain(scheme, numbers)
-}
-
-// Rule 5. A pair has a price just when it writes the sample, and that's the size of what it
-// writes.
+// A pair has a price just when it writes the sample, and that's the size of what it writes.
 fn layout_prices_are_exact<T: PublicCalls>(encoding: Encoding, sample: [T]) -> Bool {
   claim result
 
   size: Int? = T.encode(encoding, sample).size catch _ { none }
   T.price_layouts(sample).bytes(encoding) == size
+}
+
+fn no_scheme_beats_the_advice<T: PublicCalls>(other: Scheme, sample: [T]) -> Bool {
+  claim result
+
+  best = T.encode_plain(T.price_plain(sample).recommended(), sample)
+  best.size <= T.encode_plain(other, sample).size
 }
 
 // The recommended pair never refuses its sample, and no other writes it in fewer bytes.
@@ -261,49 +262,6 @@ fn no_pair_beats_the_advice<T: PublicCalls>(other: Encoding, sample: [T]) -> Boo
   best = T.encode(T.price_layouts(sample).recommended(), sample)
   bytes = T.encode(other, sample) catch _ { return true }
   best.size <= bytes.size
-}
-
-// Rule 7. However a writer that carries on is fed and emptied, the stored bytes and then those
-// that it hands out are what `encode` gives for the stored numbers and then those that it accepted.
-fn carrying_on_writes_the_whole_list<T: PublicCalls>(
-  encoding: Encoding,
-  stored: [u8],
-  calls: [LayoutWriterCall<T>],
-) -> Bool {
-  claim succeeds and result
-
-  var given = List<T>()
-  sent = carry_on_by(calls, encoding, stored, edit given) catch _ { return true }
-  stored + sent == T.encode(encoding, T.decode(encoding, stored, :strict) + given)
-}
-
-// Starting fails just as strict reading does, or else just when a grouped list ends in a short
-// group.
-fn only_bytes_that_cannot_grow_are_refused<T: PublicCalls>(
-  encoding: Encoding,
-  stored: [u8],
-) -> Bool {
-  claim result
-
-  refusal = refusal_of<T>(encoding, stored)
-  numbers = T.decode(encoding, stored, :strict) catch error { return refusal == :unreadable(error) }
-  is_short = encoding.scheme == :grouped and numbers.size % 4 != 0
-  refusal == if is_short { :short(numbers.size) } else { :none_at_all }
-}
-
-// Rule 7.
-fn gaps_never_go_below_the_stored_list<T: PublicCalls>(
-  scheme: Scheme,
-  stored: [u8],
-  calls: [LayoutWriterCall<T>],
-) -> Bool {
-  claim succeeds and result
-
-  var given = List<T>()
-  gaps = Encoding { layout: :gaps, scheme }
-  _ = carry_on_by(calls, gaps, stored, edit given) catch _ { return true }
-  last = T.decode(gaps, stored, :strict).last() else return true
-  given.all(n => n >= last)
 }
 
 // Rule 6. Whatever list the pair that's advised for growing has written, it can carry that on.
@@ -326,6 +284,48 @@ fn no_pair_that_can_grow_beats_the_advice<T: PublicCalls>(other: Encoding, sampl
   one_number = T.encode(other, [zero])
   proof layout_format.spelling_is_read<T>(other, true, one_number, [zero])
   best.size <= bytes.size or refusal_of<T>(other, one_number) != :none_at_all
+}
+
+// Rule 7. However a writer that carries on is fed and emptied, the stored bytes and then those
+// that it hands out are what `encode` gives for the stored numbers and then those that it accepted.
+fn carrying_on_writes_the_whole_list<T: PublicCalls>(
+  encoding: Encoding,
+  stored: [u8],
+  calls: [LayoutWriterCall<T>],
+) -> Bool {
+  claim succeeds and result
+
+  var given = List<T>()
+  sent = carry_on_by(calls, encoding, stored, edit given) catch _ { return true }
+  stored + sent == T.encode(encoding, T.decode(encoding, stored, :strict) + given)
+}
+
+fn gaps_never_go_below_the_stored_list<T: PublicCalls>(
+  scheme: Scheme,
+  stored: [u8],
+  calls: [LayoutWriterCall<T>],
+) -> Bool {
+  claim succeeds and result
+
+  var given = List<T>()
+  gaps = Encoding { layout: :gaps, scheme }
+  _ = carry_on_by(calls, gaps, stored, edit given) catch _ { return true }
+  last = T.decode(gaps, stored, :strict).last() else return true
+  given.all(n => n >= last)
+}
+
+// Starting fails just as strict reading does, or else just when a grouped list ends in a short
+// group.
+fn only_bytes_that_cannot_grow_are_refused<T: PublicCalls>(
+  encoding: Encoding,
+  stored: [u8],
+) -> Bool {
+  claim result
+
+  refusal = refusal_of<T>(encoding, stored)
+  numbers = T.decode(encoding, stored, :strict) catch error { return refusal == :unreadable(error) }
+  is_short = encoding.scheme == :grouped and numbers.size % 4 != 0
+  refusal == if is_short { :short(numbers.size) } else { :none_at_all }
 }
 
 // Rule 8. The front can be carried on, and its numbers and then those that are handed back are all
@@ -385,7 +385,8 @@ fn only_bad_numbers_leave_no_place_to_cut<T: PublicCalls>(
   bad is none
 }
 
-// A generic law is proved only for the kinds that it's called with, so `laws_hold` calls every one.
+// A generic law is proved for the kinds that it's called with, so add each new one to `laws_hold`.
+// Until then its proof can't see the real calls, and fails.
 pub fn laws_hold_for_both_kinds(unsigned: Inputs<u64>, signed: Inputs<Int>) -> Bool {
   claim succeeds and result
 
@@ -409,25 +410,25 @@ fn laws_hold<T: PublicCalls>(inputs: Inputs<T>) -> Bool {
   Inputs { encoding, strictness, numbers, sample, bytes, size, reads, writes } = inputs
   scheme = encoding.scheme
   every_list_comes_back(scheme, numbers, strictness)
-    and gaps_never_fall<T>(scheme, strictness, bytes, reads)
     and every_accepted_list_comes_back(encoding, numbers, strictness)
+    and only_a_fall_is_refused(encoding, numbers)
+    and the_plain_layout_is_unchanged(scheme, numbers)
+    and a_list_has_one_spelling<T>(scheme, bytes)
     and a_list_has_one_spelling_in_any_layout<T>(encoding, bytes)
+    and batches_change_nothing_in_any_layout(encoding, writes)
     and pieces_change_nothing_in_any_layout<T>(encoding, strictness, bytes, reads)
     and taken_bytes_can_be_read_in_any_layout(encoding, writes)
-    and only_a_fall_is_refused(encoding, numbers)
+    and good_numbers_are_never_blamed(scheme, strictness, numbers, bytes)
+    and gaps_never_fall<T>(scheme, strictness, bytes, reads)
+    and prices_are_exact(scheme, sample)
+    and layout_prices_are_exact(encoding, sample)
+    and no_scheme_beats_the_advice(scheme, sample)
     and no_pair_beats_the_advice(encoding, sample)
-    and carrying_on_writes_the_whole_list(encoding, bytes, writes)
-    and only_bytes_that_cannot_grow_are_refused<T>(encoding, bytes)
-    and gaps_never_go_below_the_stored_list(scheme, bytes, writes)
     and the_advice_for_growing_never_gets_stuck(sample, numbers)
     and no_pair_that_can_grow_beats_the_advice(encoding, sample)
-    and a_list_has_one_spelling<T>(scheme, bytes)
-    and good_numbers_are_never_blamed(scheme, strictness, numbers, bytes)
-    and prices_are_exact(scheme, sample)
-    and no_scheme_beats_the_advice(scheme, sample)
-    and batches_change_nothing_in_any_layout(encoding, writes)
-    and the_plain_layout_is_unchanged(scheme, numbers)
-    and layout_prices_are_exact(encoding, sample)
+    and carrying_on_writes_the_whole_list(encoding, bytes, writes)
+    and gaps_never_go_below_the_stored_list(scheme, bytes, writes)
+    and only_bytes_that_cannot_grow_are_refused<T>(encoding, bytes)
     and cutting_loses_nothing<T>(encoding, bytes)
     and (size > bytes.size or no_longer_front_can_be_carried_on<T>(encoding, bytes, size))
     and only_bad_numbers_leave_no_place_to_cut<T>(encoding, bytes)

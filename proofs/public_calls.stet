@@ -1,6 +1,5 @@
 // Gives the unsigned and the signed public calls one set of names, so that a law or a test can be
-// written once for both kinds. Each member has to be just the real call, or they'd say nothing of
-// it.
+// written once for both kinds. Each member must be the real call and nothing more.
 import ../layout_chain { Integer }
 import ../varints { Encoding, Error, Fall, LayoutPrices, Prices, Scheme, Strictness }
 
