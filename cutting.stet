@@ -30,7 +30,7 @@ pub fn Cut.find(encoding: Encoding, stored: [u8]) -> Cut<T> fails Error {
   spec end = start.progress.cursor.skipped(count)
   while walk.next() is some(n) {
     decreases stored.size - walk.decoder.at
-    invariant walk.decoder.count <= numbers.size
+    invariant walk.decoder.at <= walk.stored.size and walk.decoder.count <= numbers.size
     invariant walk.reading().last() == start.last()
     invariant walk.reading().numbers() == numbers[walk.decoder.count..]
     invariant cut.count

@@ -86,6 +86,7 @@ pub fn LayoutWriter.carry_on(encoding: Encoding, stored: [u8]) -> LayoutWriter<T
   var walk = Walk<T>.new(encoding, stored)
   while walk.next() is not none {
     decreases stored.size - walk.decoder.at
+    invariant walk.decoder.at <= walk.stored.size
     invariant walk.reading().last() == start.last()
   }
 

@@ -3,7 +3,6 @@ part of varints
 // Goes through a whole stored list strictly, one number at a time, and remembers only the last.
 // It's how `LayoutWriter.carry_on` and `Cut.find` read, so neither needs memory for the numbers.
 type Walk<T: Integer> { stored: [u8], decoder: Decoder, chain: Chain<T> }
-  claim @decoder.at <= @stored.size
 
 spec fn Walk.reading(self) -> Reading<T> { @decoder.reading(@stored, @chain) }
 
