@@ -78,6 +78,8 @@ pub inline fn write(edit out: List<u8>, group: [u64; group_size], count: Int) {
     if slot < count { control |= u8(code_of(group[slot])) << (2 * slot) }
   }
 
+  // The proof goes through without this step, but takes several times as long.
+  prove control == control_for(group[..count])
   out.push(control)
   for slot in 0..group_size {
     invariant out == old out + [control] + spellings(group[..min(slot, count)])
