@@ -19,7 +19,6 @@ fn carry_on_by<T: Integer>(
 
   sent = write_layout_by(calls, LayoutWriter<T>.carry_on(encoding, stored), edit given)
   proof layout_format.only_spelling_is_read<T>(encoding, stored)
-  proof layout_format.batches_join(layout_format.new_draft<T>(encoding), numbers, given)
   proof layout_format.spellings_join(encoding, numbers, given)
   sent
 }
