@@ -2,10 +2,10 @@
 
 ## Rules that must always hold
 These hold in every scheme and layout, for signed and unsigned numbers.
-1. Any list that's accepted comes back exactly, including the extremes, and has one spelling. However
-   I batch the numbers, and whenever I take the bytes, a finished writer has handed out that spelling.
-   Strict reading accepts no other, so it refuses padding and overflow. How the bytes are cut into
-   pieces changes neither the numbers nor the error.
+1. Any list that's accepted comes back exactly, including the extremes, and has one spelling.
+   However I batch the numbers, and whenever I take the bytes, a finished writer has handed out that
+   spelling. Strict reading accepts no other, so it refuses padding and overflow. How the bytes are
+   cut into pieces changes neither the numbers nor the error.
 2. Once I've taken all the bytes that are ready, those that I've taken so far read strictly as all
    the numbers that I've given, less those held back.
 3. Bad bytes never crash my program. I get an error that says where they are.
@@ -22,9 +22,9 @@ These hold in every scheme and layout, for signed and unsigned numbers.
 9. The package touches no file, and needs no grant or trust from its users. Only a demo may.
 
 ## Other rules
-- A tie in price goes to the earliest of plain, differences and gaps, whichever schemes they use, and
-  then to the earliest of `:continuation`, `:prefix` and `:grouped`. So an empty sample gets plain
-  with `:continuation`.
+- A tie in price goes to the earliest of plain, differences and gaps, whichever schemes they use,
+  and then to the earliest of `:continuation`, `:prefix` and `:grouped`. So an empty sample gets
+  plain with `:continuation`.
 - A control byte is `:truncated` if no number comes after it, or if it has a code other than 0 for a
   number that's missing.
 - A tenth continuation byte above 1 is `:overflow`, so lenient padding stops at ten bytes.
